@@ -1,0 +1,136 @@
+// The echo calculation, which is the only one for both the hidden plumbing and the drawing.
+//
+// Sound travels one meter in each beat. Fittings split it into thirds, so a pulse's strength at
+// beat n is counted in units of 1 / 3^n of the knock. That keeps it whole, and nothing is rounded.
+import ./fittings { Knock, fitting_at }
+import ./grid { Spot }
+import ./layout { Layout }
+
+pub const last_beat = 32
+
+// Nothing farther along the pipes than this many meters answers before the trace ends.
+pub const earshot = last_beat / 2
+
+pub type Beat = Int where 0 <= it <= last_beat
+
+// The strength of what comes back at each beat, which is 0 for silence.
+pub data Trace { strengths: List<Int> } where strengths.size == last_beat + 1
+
+// Returns an echo as a part of the knock, from -1 to 1. This is only for showing and playing it.
+pub fn Trace.level(self, beat: Beat) -> F64 { F64(@strengths[beat]) / F64(3.pow(beat)) }
+
+pub fn Trace.echo_beats(self) -> List<Beat> {
+  var beats = List<Beat>()
+  for beat in 0..=last_beat {
+    if @strengths[beat] != 0 { beats.push(beat) }
+  }
+
+  beats
+}
+
+// One meter of pipe, traveled one way.
+pub data Leg { from: Spot, to: Spot }
+
+pub data Pulse { leg: Leg, strength: Int }
+
+fn legs_of(layout: Layout) -> List<Leg> {
+  layout.pipes.map(pipe => Leg { from: pipe.from, to: pipe.to })
+    + layout.pipes.map(pipe => Leg { from: pipe.to, to: pipe.from })
+}
+
+// Returns the thirds of a pulse on one leg that go on along another.
+fn share(layout: Layout, knock: Knock, before: Leg, after: Leg) -> Int {
+  // Nothing gets through a shut valve.
+  claim if knock.shut_valves.has(before.to) and after.to != before.from { result == 0 }
+
+  if before.to != after.from { return 0 }
+  fitting = fitting_at(layout, knock, after.from)
+  if after.to == before.from { fitting.returns } else { fitting.passes }
+}
+
+// Returns the pulses that travel during the first beat.
+pub fn first_pulses(layout: Layout, knock: Knock) -> List<Pulse> {
+  claim are_pulses_at(result, layout, knock, 1)
+
+  legs_of(layout).map(leg => Pulse { leg, strength: if leg.from == knock.at { 3 } else { 0 } })
+}
+
+// Returns the pulses that travel during the beat after these.
+pub fn next_pulses(layout: Layout, knock: Knock, pulses: [Pulse]) -> List<Pulse> {
+  pulses.map(after => Pulse {
+    leg: after.leg,
+    strength: pulses.sum(before => share(layout, knock, before.leg, after.leg) * before.strength),
+  })
+}
+
+pub fn trace_of(layout: Layout, knock: Knock) -> Trace {
+  claim every beat in 0..=last_beat { result.strengths[beat] == echo(layout, knock, beat) }
+
+  var strengths: List<Int> = [0], pulses = first_pulses(layout, knock)
+  for now in 1..=last_beat {
+    invariant are_pulses_at(pulses, layout, knock, now) and strengths.size == now
+    invariant every beat in 0..now { strengths[beat] == echo(layout, knock, beat) }
+
+    strengths.push(pulses.sum(pulse => if pulse.leg.to == knock.at { pulse.strength } else { 0 }))
+    pulses = next_pulses(layout, knock, pulses)
+  }
+
+  Trace { strengths }
+}
+
+// What's left of the knock, added up over every path of this many meters that ends with this leg.
+spec fn carried(layout: Layout, knock: Knock, leg: Leg, meters: Int) -> Int {
+  if meters <= 0 { return 0 }
+  if meters == 1 {
+    return if leg.from == knock.at { 3 } else { 0 }
+  }
+
+  legs_of(layout)
+    .sum(before => share(layout, knock, before, leg) * carried(layout, knock, before, meters - 1))
+}
+
+// The same, over every path of this many meters that comes back to the knocked end.
+spec fn echo(layout: Layout, knock: Knock, meters: Int) -> Int {
+  legs_of(layout)
+    .sum(leg => if leg.to == knock.at { carried(layout, knock, leg, meters) } else { 0 })
+}
+
+spec fn are_pulses_at(pulses: [Pulse], layout: Layout, knock: Knock, beat: Int) -> Bool {
+  pulses.map(pulse => pulse.leg) == legs_of(layout)
+    and every pulse in pulses { pulse.strength == carried(layout, knock, pulse.leg, beat) }
+}
+
+// Whether some path along the pipes starts at `start`, is exactly this long, and ends with this
+// leg.
+spec fn has_path(layout: Layout, start: Spot, leg: Leg, meters: Int) -> Bool {
+  if meters <= 1 { return meters == 1 and leg.from == start }
+  any before in legs_of(layout) {
+    before.to == leg.from and has_path(layout, start, before, meters - 1)
+  }
+}
+
+proof fn pulse_has_path(layout: Layout, knock: Knock, leg: Leg, meters: Int) {
+  claim carried(layout, knock, leg, meters) == 0 or has_path(layout, knock.at, leg, meters)
+
+  if meters > 1 {
+    prove every before in legs_of(layout) {
+      carried(layout, knock, before, meters - 1) == 0
+        or has_path(layout, knock.at, before, meters - 1)
+    } by {
+      pulse_has_path(layout, knock, before, meters - 1)
+    }
+  }
+}
+
+// No echo is early or late: one that's heard at beat n has a round trip of exactly n meters.
+pub proof fn echo_is_on_time(layout: Layout, knock: Knock, beat: Beat) {
+  claim if echo(layout, knock, beat) != 0 {
+    any leg in legs_of(layout) { leg.to == knock.at and has_path(layout, knock.at, leg, beat) }
+  }
+
+  prove every leg in legs_of(layout) {
+    carried(layout, knock, leg, beat) == 0 or has_path(layout, knock.at, leg, beat)
+  } by {
+    pulse_has_path(layout, knock, leg, beat)
+  }
+}
