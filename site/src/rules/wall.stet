@@ -1,0 +1,76 @@
+// What anyone can see of a house, and where that allows a pipe to go.
+import ./fittings { Knock }
+import ./grid { Spot }
+import ./layout { Layout, Pipe }
+
+pub table Feature | width: Int | height: Int {
+  window          | 2          | 1
+  porthole        | 1          | 1
+  door            | 1          | 2
+  fireplace       | 2          | 2
+}
+
+// `corner` is the top left of the spots that it covers.
+pub data Obstacle { feature: Feature, corner: Spot }
+
+pub fn Obstacle.covers(self, spot: Spot) -> Bool {
+  0 <= spot.column - @corner.column < @feature.width
+    and 0 <= spot.row - @corner.row < @feature.height
+}
+
+pub data Wall { ends: List<Spot>, valves: List<Spot> = [], obstacles: List<Obstacle> = [] }
+
+pub fn Wall.obstacle_at(self, spot: Spot) -> Feature? {
+  @obstacles.first_where(obstacle => obstacle.covers(spot))?.feature
+}
+
+// The exposed ends and the valves are the fixtures.
+pub fn Wall.has_fixture(self, spot: Spot) -> Bool { @ends.has(spot) or @valves.has(spot) }
+
+// Ends are lettered and valves are numbered.
+pub fn Wall.name_of(self, fixture: Spot) -> Text {
+  if @ends.find(fixture) is some(index) { return "{Char(u8('A' + index))}" }
+  "{(@valves.find(fixture) else panic("there's no fixture there")) + 1}"
+}
+
+// The same valves give the same knock, whatever order they were shut in.
+pub fn Wall.knock(self, end: Spot, shut: [Spot]) -> Knock {
+  Knock { at: end, open_ends: @ends, shut_valves: @valves.filter(valve => shut.has(valve)) }
+}
+
+// Returns a knock on each end with each setting of the valves.
+pub fn Wall.all_knocks(self) -> List<Knock> {
+  var settings: List<List<Spot>> = [[]]
+  for valve in @valves { settings += settings.map(shut => shut + [valve]) }
+  settings.flat_map(shut => @ends.map(end => @knock(end, shut)))
+}
+
+pub type Refusal = blocked(Feature) | end_is_full | valve_is_full | tee_is_full
+
+// Adds the pipe, or says why it can't go there.
+pub fn Wall.lay(self, edit layout: Layout, pipe: Pipe) -> Refusal? {
+  claim if result is none { layout.pipes.has(pipe) } else { identical(layout, old layout) }
+  claim if @allows(old layout) { @allows(layout) }
+
+  if layout.pipes.has(pipe) { return none }
+  if @refusal_at(layout, pipe.from) is some(refusal) { return refusal }
+  if @refusal_at(layout, pipe.to) is some(refusal) { return refusal }
+  if layout.add(pipe) { none } else { :tee_is_full }
+}
+
+fn Wall.refusal_at(self, layout: Layout, spot: Spot) -> Refusal? {
+  if @obstacle_at(spot) is some(feature) { return :blocked(feature) }
+  if @ends.has(spot) and layout.pipe_count_at(spot) >= 1 { return :end_is_full }
+  if @valves.has(spot) and layout.pipe_count_at(spot) >= 2 { return :valve_is_full }
+  none
+}
+
+// No pipe touches an obstacle, an end has at most one, and a valve has at most two.
+spec fn Wall.allows(self, layout: Layout) -> Bool {
+  every spot: Spot {
+    pipes = layout.pipe_count_at(spot)
+    (pipes == 0 or @obstacle_at(spot) is none)
+      and (pipes <= 1 or not @ends.has(spot))
+      and (pipes <= 2 or not @valves.has(spot))
+  }
+}
