@@ -17,6 +17,10 @@ pub table Heading | columns: Int | rows: Int {
   left            | -1           | 0
 }
 
+pub fn Heading.turns(self) -> [Heading; 2] {
+  if self is :up | :down { [:left, :right] } else { [:up, :down] }
+}
+
 pub fn Spot.new(column: Column, row: Row) -> Spot { Spot { column, row } }
 
 // Returns none past the edge of the wall.
