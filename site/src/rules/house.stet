@@ -5,6 +5,15 @@ import ./wall { Feature, Obstacle, Wall }
 
 pub data House { wall: Wall, plumbing: Layout, cap: Spot }
 
+pub fn House.new(wall: Wall, pipes: [Pipe], cap: Spot) -> House {
+  var plumbing = Layout()
+  for pipe in pipes {
+    if wall.lay(edit plumbing, pipe) is not none { panic("a house has a pipe that can't be laid") }
+  }
+
+  House { wall, plumbing, cap }
+}
+
 // Reads a plan that's written in the source, with a spot in every second column and line:
 //
 //     A-+-+-1-B     A to D are exposed ends, 1 and 2 are valves, and * is the cap.
@@ -18,12 +27,7 @@ pub fn House.from_plan(plan: Str) -> House {
     obstacles: all_spots().filter_map(spot => obstacle_in(lines, spot)),
   }
 
-  var plumbing = Layout()
-  for pipe in pipes_in(lines) {
-    if wall.lay(edit plumbing, pipe) is not none { panic("the plan has a pipe that can't be laid") }
-  }
-
-  House { wall, plumbing, cap: find_mark(lines, '*') else panic("the plan has no cap") }
+  House(wall, pipes_in(lines), find_mark(lines, '*') else panic("the plan has no cap"))
 }
 
 fn mark_at(lines: [Str], spot: Spot, right: Int = 0, below: Int = 0) -> u8? {

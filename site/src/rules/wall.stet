@@ -3,6 +3,18 @@ import ./fittings { Knock }
 import ./grid { Spot }
 import ./layout { Layout, Pipe }
 
+// A room is one story high. Pipes pass freely from one to another.
+pub data Room { corner: Spot, width: Int }
+
+pub const rooms = [
+  Room { corner: Spot(0, 0), width: 4 },
+  Room { corner: Spot(4, 0), width: 4 },
+  Room { corner: Spot(8, 0), width: 3 },
+  Room { corner: Spot(0, 3), width: 3 },
+  Room { corner: Spot(3, 3), width: 4 },
+  Room { corner: Spot(7, 3), width: 4 },
+]
+
 pub table Feature | width: Int | height: Int {
   window          | 2          | 1
   porthole        | 1          | 1
