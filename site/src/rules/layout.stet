@@ -35,6 +35,8 @@ pub type Layout { pub readonly pipes: List<Pipe> }
   // The largest junction is a tee.
   claim every spot: Spot { @pipes.count(pipe => pipe.touches(spot)) <= 3 }
 
+pub Layout is Json
+
 pub fn Layout.new() -> Layout { Layout { pipes: [] } }
 
 pub fn Layout.joined_to(self, spot: Spot) -> List<Spot> {

@@ -1,0 +1,66 @@
+// The player's work on one house.
+import json { Json }
+import ./comparison { telling_knock }
+import ./grid { Spot }
+import ./house { House }
+import ./layout { Layout }
+import ./runs { Run, connected_runs }
+
+pub type Job { pub readonly drawing: Layout, pub readonly hints: Size, pub readonly cut: Spot? }
+pub Job is Json
+
+pub fn Job.new() -> Job { Job { drawing: Layout(), hints: 0, cut: none } }
+
+pub type Step = draw(Layout) | take_hint | cut(Spot)
+
+// This is the only way to change a job.
+pub fn Job.apply(edit self, step: Step) {
+  // There's one cut, and nothing changes after it.
+  claim if old @cut is not none { identical(self, old self) }
+  claim if old @cut is none {
+    @cut == (if step is :cut(spot) { some(spot) } else { none })
+  }
+
+  claim @hints >= old @hints
+
+  if @cut is not none { return }
+  match step {
+    :draw(drawing) => @drawing = drawing
+    :take_hint => @hints += 1
+    :cut(spot) => @cut = spot
+  }
+}
+
+// Each hint shows one more of these runs. The forgotten branch is never among them.
+pub fn hint_runs(house: House) -> List<Run> {
+  claim every run in result { not run.spots.has(house.cap) }
+
+  connected_runs(house.wall, house.plumbing).filter(run => not run.spots.has(house.cap))
+}
+
+pub type Find = cap | live_pipe | nothing
+
+pub data Outcome { find: Find, drawing_matches: Bool, is_unaided: Bool }
+
+// Returns none until the cut is made.
+pub fn Job.outcome(self, house: House) -> Outcome? {
+  claim (result?.find == :cap) == (@cut == house.cap)
+
+  spot = try @cut
+  Outcome {
+    find: if spot == house.cap {
+      :cap
+    } else if house.plumbing.pipe_count_at(spot) > 0 {
+      :live_pipe
+    } else {
+      :nothing
+    },
+    drawing_matches: telling_knock(house, @drawing) is none,
+    is_unaided: @hints == 0,
+  }
+}
+
+pub fn Outcome.stars(self) -> Int {
+  if @find != :cap { return 0 }
+  1 + [@drawing_matches, @is_unaided].count(is_earned => is_earned)
+}

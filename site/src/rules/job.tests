@@ -1,0 +1,25 @@
+import ./street { call_out }
+
+const bakery = call_out(2).house
+
+fn after(steps: [Step]) -> Job {
+  var job = Job()
+  for step in steps { job.apply(step) }
+  job
+}
+
+fn stars_after(steps: [Step]) -> Int? { after(steps).outcome(bakery)?.stars() }
+
+expect stars_after([:draw(bakery.plumbing)]) is none
+expect stars_after([:draw(bakery.plumbing), :cut(Spot(4, 5))]) == 3
+expect stars_after([:cut(Spot(4, 5)), :draw(bakery.plumbing)]) == 2
+expect stars_after([:take_hint, :cut(Spot(4, 5))]) == 1
+expect stars_after([:draw(bakery.plumbing), :cut(Spot(4, 4)), :cut(Spot(4, 5))]) == 0
+expect after([:cut(Spot(4, 4))]).outcome(bakery)?.find == :live_pipe
+expect after([:cut(Spot(0, 0))]).outcome(bakery)?.find == :nothing
+expect hint_runs(bakery).map(run => run.meters()) == [3, 5]
+
+test "a job is read back as it was saved" {
+  job = after([:draw(bakery.plumbing), :take_hint, :cut(Spot(4, 5))])
+  expect json.try_decode<Job>(json.encode(job)) == job
+}
