@@ -35,7 +35,19 @@ pub type Layout { pub readonly pipes: List<Pipe> }
   // The largest junction is a tee.
   claim every spot: Spot { @pipes.count(pipe => pipe.touches(spot)) <= 3 }
 
-pub Layout is Json
+// A layout is saved as its pipes, which are laid again one at a time when it's read.
+pub Layout is StandIn {
+  fn stand_in(self) -> List<Pipe> { copy @pipes }
+
+  fn from_stand_in(take pipes: List<Pipe>) -> Layout? {
+    var layout = Layout()
+    for pipe in pipes {
+      if not layout.add(pipe) { return none }
+    }
+
+    layout
+  }
+}
 
 pub fn Layout.new() -> Layout { Layout { pipes: [] } }
 
