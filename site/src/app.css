@@ -1,0 +1,26 @@
+.page { max-width: 96rem; margin: 0 auto; padding: 0.75rem 1.5rem 1.25rem }
+
+header { display: flex; align-items: center; gap: 0.25rem; margin-bottom: 0.75rem }
+h1 { display: flex; align-items: center; gap: 0.6rem; margin-right: auto; font-size: 1.5rem; color: var(--cream) }
+h1 img { width: 1.4em }
+
+main {
+  display: grid;
+  grid-template: "house story" auto "house bench" 1fr / minmax(0, 1.6fr) minmax(23rem, 1fr);
+  gap: 0.75rem 1.5rem;
+  align-items: start;
+}
+
+.story { grid-area: story; display: grid; gap: 0.25rem }
+.story h2 { font-size: 1.35rem; color: var(--cream) }
+.story small { margin-left: 0.4rem; font: 0.85rem var(--font-sans); color: var(--muted-foreground); white-space: nowrap }
+
+/* The house is kept short enough for its tools to fit in the window under it. */
+.house { grid-area: house; display: grid; gap: 0.6rem; width: min(100%, max(32rem, 150dvh - 18rem)); margin: 0 auto }
+.bench { grid-area: bench; display: grid; gap: 0.75rem }
+
+@media (max-width: 56rem) {
+  .page { padding: 0.5rem 0.6rem 1rem }
+  h1 { font-size: 1.1rem }
+  main { grid-template: "story" "house" "bench" / minmax(0, 1fr) }
+}

@@ -1,0 +1,12 @@
+.pipe-end, .valve { cursor: pointer }
+text { font: 700 18px var(--font-sans); text-anchor: middle; fill: var(--cream) }
+.shadow { fill: #00000060 }
+
+.flange { fill: #d98a4b; stroke: #ffd0a0; stroke-width: 1.5 }
+.bolts { stroke: #6d3a17; stroke-width: 3.5; stroke-linecap: round }
+.mouth { fill: #1c100a; stroke: #8f4f22; stroke-width: 2 }
+
+.valve { color: var(--right) }
+.wheel { fill: none; stroke: currentColor; stroke-width: 4.5; stroke-linecap: round }
+.hub { fill: currentColor }
+.valve text { fill: var(--ink); font-size: 17px }
