@@ -1,4 +1,4 @@
-.page { max-width: 96rem; margin: 0 auto; padding: 0.75rem 1.5rem 1.25rem }
+.page { max-width: 96rem; margin: 0 auto; padding: 0.75rem 1.5rem 1.25rem; background: none }
 
 header { display: flex; align-items: center; gap: 0.25rem; margin-bottom: 0.75rem }
 h1 { display: flex; align-items: center; gap: 0.6rem; margin-right: auto; font-size: 1.5rem; color: var(--cream) }
@@ -12,7 +12,7 @@ main {
 }
 
 .story { grid-area: story; display: grid; gap: 0.25rem }
-.story h2 { font-size: 1.35rem; color: var(--cream) }
+.story h2 { font: 700 1.5rem var(--font-heading); color: var(--cream) }
 .story small { margin-left: 0.4rem; font: 0.85rem var(--font-sans); color: var(--muted-foreground); white-space: nowrap }
 
 /* The house is kept short enough for its tools to fit in the window under it. */

@@ -1,5 +1,6 @@
 import ./state/game
 import ./views/board { Board }
+import ./views/echo_panel { EchoPanel }
 
 view Page() {
   <div class="page dark">
@@ -12,6 +13,7 @@ view Page() {
         <p>{game.call_out.story}</p>
       </section>
       <div class="house"><Board/></div>
+      <div class="bench"><EchoPanel/></div>
     </main>
   </div>
 }

@@ -1,0 +1,63 @@
+import test_tabs { css, wait }
+import ./helpers { open_house, spikes }
+
+with test_tabs
+
+test "each echo is written on the trace as it arrives" {
+  tab = open_house(2)
+  tab.click("Knock on A")
+  expect spikes(tab, "wall") == []
+  wait(1.3s)
+  expect spikes(tab, "wall") == [(6, -46)]
+  wait(4s)
+
+  // The tee is 3 m away, the cap 6 m and B 8 m. The fourth has been to the cap twice.
+  expect spikes(tab, "wall")[..4] == [(6, -46), (12, 53), (16, -53), (18, -31)]
+  expect tab.texts(css("#trace .level"))[..4] == ["33", "44", "44", "15"]
+  expect tab.count(css(".playhead")) == 0
+
+  tab.click("Knock on A")
+  expect tab.count(css(".playhead")) == 1 and spikes(tab, "wall").size > 4
+}
+
+test "a second knock cuts the first short" {
+  tab = open_house(2)
+  tab.click("Knock on A")
+  wait(2s)
+  tab.click("Knock on B")
+  wait(1.8s)
+  expect spikes(tab, "wall") == [(10, -46)]
+  expect tab.texts(css(".knocked")) == ["B"]
+}
+
+test "shutting a valve knocks again, and simplifies the trace" {
+  tab = open_house(4)
+  tab.click("Knock on A")
+  wait(5s)
+  racket = spikes(tab, "wall")
+  tab.click("Shut valve 1")
+  wait(5s)
+  expect spikes(tab, "wall").map(spike => spike.0) == [6, 12, 18, 24, 30]
+  expect tab.texts(css("#trace .level")) == ["33", "89", "30", "10", "3"]
+  expect tab.has_text(css("#reading"), "Knock on A with valve 1 shut.")
+  tab.click("Shut valve 1")
+  expect spikes(tab, "wall") == racket and racket.size > 10
+}
+
+test "the arrow keys inspect the trace" {
+  tab = open_house(2)
+  tab.click("Knock on A")
+  wait(5s)
+  for _ in 0..3 { tab.press_in(css("#trace"), "right") }
+  expect tab.texts(css("#reading"))
+    == ["Beat 6, or 3 m out and back. The wall returns a dip of 33%, and your drawing nothing."]
+}
+
+test "the pointer inspects the echo that's under it" {
+  tab = open_house(2)
+  tab.click("Knock on A")
+  wait(5s)
+  tab.point_at(css("#trace"), 178.0, 50.0)
+  expect tab.texts(css("#reading"))
+    == ["Beat 12, or 6 m out and back. The wall returns a peak of 44%, and your drawing nothing."]
+}

@@ -1,0 +1,32 @@
+// How knocks and echoes are put into words.
+import ./comparison { Comparison }
+import ./echoes { Beat }
+import ./fittings { Knock }
+import ./wall { Wall }
+
+// Returns an echo's size as a percentage of the knock. A faint echo is never shown as nothing.
+pub fn percent(level: F64) -> Text {
+  size = level.abs() * 100.0
+  if size < 0.5 { "<1" } else { size.to_fixed(0) }
+}
+
+fn echo_name(level: F64) -> Text {
+  if level == 0.0 { return "nothing" }
+  "a {if level > 0.0 { "peak" } else { "dip" }} of {percent(level)}%"
+}
+
+pub fn reading(traces: Comparison, beat: Beat) -> Text {
+  "The wall returns {echo_name(traces.wall.level(beat))}, and your drawing {echo_name(traces.drawing.level(beat))}."
+}
+
+pub fn knock_name(wall: Wall, knock: Knock) -> Text {
+  end = wall.name_of(knock.at)
+  if wall.valves.is_empty() { return end }
+  match knock.shut_valves.map(valve => wall.name_of(valve)) {
+    [] => "{end} with no valve shut"
+    [valve] => "{end} with valve {valve} shut"
+    else => "{end} with both valves shut"
+  }
+}
+
+expect echo_name(-1.0 / 3.0) == "a dip of 33%" and echo_name(0.001) == "a peak of <1%"

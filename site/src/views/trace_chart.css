@@ -1,0 +1,14 @@
+svg { width: 100%; border-radius: 8px; background: var(--ink); cursor: crosshair; touch-action: pan-y; user-select: none }
+
+text { font-size: 12px; text-anchor: middle; fill: #8fa3b3 }
+.unit { text-anchor: start }
+.meters { fill: var(--cream); font-weight: 700 }
+.level { fill: var(--copper) }
+.invitation { font: italic 20px var(--font-heading); fill: var(--cream) }
+
+.rule { stroke: #ffffff0e }
+.axis { stroke: #ffffff30 }
+.playhead { stroke: var(--cream); stroke-width: 1.5 }
+.inspected { fill: #ffffff18 }
+
+.wall { fill: #f5a25d99; stroke: var(--copper); stroke-width: 1.5; stroke-linejoin: round }
