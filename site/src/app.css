@@ -1,9 +1,5 @@
 .page { max-width: 96rem; margin: 0 auto; padding: 0.75rem 1.5rem 1.25rem; background: none }
 
-header { display: flex; align-items: center; gap: 0.25rem; margin-bottom: 0.75rem }
-h1 { display: flex; align-items: center; gap: 0.6rem; margin-right: auto; font-size: 1.5rem; color: var(--cream) }
-h1 img { width: 1.4em }
-
 main {
   display: grid;
   grid-template: "house story" auto "house bench" 1fr / minmax(0, 1.6fr) minmax(23rem, 1fr);
@@ -21,6 +17,5 @@ main {
 
 @media (max-width: 56rem) {
   .page { padding: 0.5rem 0.6rem 1rem }
-  h1 { font-size: 1.1rem }
   main { grid-template: "story" "house" "bench" / minmax(0, 1fr) }
 }

@@ -1,12 +1,14 @@
 import ./state/game
+import ./state/speaker { Speaker, WebAudio }
 import ./views/board { Board }
 import ./views/echo_panel { EchoPanel }
+import ./views/masthead { Masthead }
+
+with Speaker = WebAudio {}
 
 view Page() {
   <div class="page dark">
-    <header>
-      <h1><img src="/icon.svg" alt=""/>"Knock on the Pipes"</h1>
-    </header>
+    <Masthead/>
     <main>
       <section class="story">
         <h2>{game.call_out.name} " " <small>"{game.number} Solder Street"</small></h2>

@@ -1,11 +1,12 @@
 // The latest knock, and how much of it has been heard.
+import storage
 import ../rules/comparison { compare }
 import ../rules/echoes { Beat, last_beat }
 import ../rules/fittings { Knock }
 import ../rules/grid { Spot }
+import ../rules/sound { beat_milliseconds }
 import ./game
-
-const beat_milliseconds = 140
+import ./speaker { Speaker }
 
 pub var end: Spot? = none
 pub var shut_valves: List<Spot> = []
@@ -19,6 +20,9 @@ pub var inspected: Beat? = none
 var knocks_tried = Set<Knock>()
 var is_first_hearing = false
 
+live muted = storage.slot("knock-on-the-pipes.muted", false)
+
+pub live is_muted = @muted.value
 pub live knock = @end.map(spot => game.wall.knock(spot, @shut_valves))
 pub live traces = @knock.map(it => compare(game.house, game.work.drawing, it))
 
@@ -47,12 +51,18 @@ pub fn turn(valve: Spot) {
 
 pub fn inspect(beat: Beat?) { @inspected = beat }
 
+pub fn toggle_mute() {
+  @muted.set(not @is_muted)
+  Speaker.stop()
+}
+
 action play() {
   restart if running
 
   struck = @knock else return
   @is_first_hearing = not @knocks_tried.has(struck)
   @knocks_tried.add(struck)
+  if not @is_muted and @traces is some(traces) { Speaker.play(traces.wall) }
   @playhead = 0.0
   start = await Window.next_frame()
   loop {
