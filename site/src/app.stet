@@ -1,8 +1,11 @@
+import widgets/toasts
+import widgets/tooltips
 import ./state/game
 import ./state/speaker { Speaker, WebAudio }
 import ./views/board { Board }
 import ./views/echo_panel { EchoPanel }
 import ./views/masthead { Masthead }
+import ./views/toolbar { Toolbar }
 
 with Speaker = WebAudio {}
 
@@ -14,8 +17,10 @@ view Page() {
         <h2>{game.call_out.name} " " <small>"{game.number} Solder Street"</small></h2>
         <p>{game.call_out.story}</p>
       </section>
-      <div class="house"><Board/></div>
+      <div class="house"><Board/><Toolbar/></div>
       <div class="bench"><EchoPanel/></div>
     </main>
+    <toasts.ToastList/>
+    <tooltips.Tooltips/>
   </div>
 }

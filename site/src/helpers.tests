@@ -16,3 +16,35 @@ pub fn spikes(tab: BrowserTab, line: Str) -> List<(Int, Int)> {
     ((numbers[4] - 26) / 13, 100 - numbers[5])
   })
 }
+
+pub fn point_at(tab: BrowserTab, column: F64, row: F64) {
+  tab.point_at(css("#board"), 60.0 + 60.0 * column, 120.0 + 60.0 * row)
+}
+
+// Presses the pointer at the first of these places, and lets go at the last.
+pub fn drag(tab: BrowserTab, places: [(F64, F64)]) {
+  for i, place in places {
+    point_at(tab, place.0, place.1)
+    if i == 0 { tab.pointer_down() }
+  }
+
+  tab.pointer_up()
+}
+
+pub fn move_cursor(tab: BrowserTab, column: Int, row: Int) {
+  for (key, times) in [("left", 10), ("up", 5), ("right", column), ("down", row)] {
+    for _ in 0..times { tab.press_in(css("#board"), key) }
+  }
+}
+
+// Draws by keyboard, along steps such as "rrd", which means right, right and down.
+pub fn draw(tab: BrowserTab, column: Int, row: Int, steps: Str) {
+  move_cursor(tab, column, row)
+  for letter in steps.bytes {
+    key = ["up", "right", "down", "left"].first_where(it => it[0] == letter)
+      else panic("not a heading")
+    tab.press_in(css("#board"), "shift+{key}")
+  }
+}
+
+pub fn chalked_lengths(tab: BrowserTab) -> List<Text> { tab.texts(css(".length")) }

@@ -2,7 +2,7 @@
 import ./comparison { Comparison }
 import ./echoes { Beat }
 import ./fittings { Knock }
-import ./wall { Wall }
+import ./wall { Refusal, Wall }
 
 // Returns an echo's size as a percentage of the knock. A faint echo is never shown as nothing.
 pub fn percent(level: F64) -> Text {
@@ -26,6 +26,15 @@ pub fn knock_name(wall: Wall, knock: Knock) -> Text {
     [] => "{end} with no valve shut"
     [valve] => "{end} with valve {valve} shut"
     else => "{end} with both valves shut"
+  }
+}
+
+pub fn refusal_text(refusal: Refusal) -> Text {
+  match refusal {
+    :blocked(feature) => "No pipe can cross the {feature.name}."
+    :end_is_full => "An exposed end has just one pipe."
+    :valve_is_full => "A valve has just two pipes."
+    :tee_is_full => "No more than three pipes can meet."
   }
 }
 

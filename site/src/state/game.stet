@@ -1,13 +1,18 @@
 // The house that's being visited, and the work on every house, which the browser keeps.
 import json { Json }
 import storage
+import extra/undo
 import ../rules/job { Job, Step }
+import ../rules/layout { Layout }
 import ../rules/street { HouseNumber }
 
 data Progress { last_visited: HouseNumber = 1, jobs: Map<Int, Job> = Map() }
 Progress is Json
 
-live progress = storage.slot("knock-on-the-pipes", Progress {})
+pub var history = undo.History<Layout>.new()
+
+// Undo is forgotten when another tab saves, so that it can't erase that tab's work.
+live progress = storage.slot("knock-on-the-pipes", Progress {}, on.outside_change: @history.clear())
 
 // This doesn't follow what's saved, so two tabs can be at different houses.
 pub var number: HouseNumber = @progress.value.last_visited
@@ -17,7 +22,23 @@ pub live house = @call_out.house
 pub live wall = @house.wall
 pub live work = @progress.value.jobs.get(@number) else Job()
 
-pub fn apply(step: Step) {
+fn apply(step: Step) {
   here = @number
   @progress.change(it => it.jobs.get_or_insert(here, Job()).apply(step))
+}
+
+pub fn redraw(drawing: Layout) {
+  if drawing == @work.drawing { return }
+  @history.record(@work.drawing)
+  apply(:draw(drawing))
+}
+
+pub fn undo_drawing() {
+  var drawing = @work.drawing
+  if @history.undo(edit drawing) { apply(:draw(drawing)) }
+}
+
+pub fn redo_drawing() {
+  var drawing = @work.drawing
+  if @history.redo(edit drawing) { apply(:draw(drawing)) }
 }

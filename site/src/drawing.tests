@@ -1,0 +1,75 @@
+import test_tabs { css }
+import ./helpers { chalked_lengths, drag, draw, open_house, point_at }
+
+with test_tabs
+
+test "a drag chalks a pipe, and backing up shortens it" {
+  tab = open_house(1)
+  drag(tab, [(2.0, 3.0), (6.1, 2.9), (4.0, 3.0)])
+  expect tab.attribute(css(".chalk .line"), "d") == "M180 300L240 300M240 300L300 300"
+  expect tab.attribute(css(".chalk .cap"), "transform") == "matrix(-1 0 0 -1 300 300)"
+  expect chalked_lengths(tab) == ["2"] and tab.count(css(".knocked")) == 0
+}
+
+test "a tap knocks on an end, turns a valve, or adds and removes one meter" {
+  tab = open_house(4)
+  drag(tab, [(0.1, 3.0), (0.2, 3.1)])
+  drag(tab, [(6.0, 3.0)])
+  expect tab.texts(css(".knocked")) == ["A"] and tab.count(css(".valve.shut")) == 1
+  drag(tab, [(3.0, 1.5)])
+  expect tab.attribute(css(".chalk .line"), "d") == "M240 180L240 240"
+  drag(tab, [(3.0, 1.45), (3.0, 1.55)])
+  drag(tab, [(3.5, -1.0)])
+  expect chalked_lengths(tab) == []
+}
+
+test "an interrupted stroke leaves no mark" {
+  tab = open_house(1)
+  point_at(tab, 2.0, 3.0)
+  tab.pointer_down()
+  point_at(tab, 5.0, 3.0)
+  expect chalked_lengths(tab) == ["3"]
+  tab.press("escape")
+  point_at(tab, 6.0, 3.0)
+  tab.pointer_up()
+  expect chalked_lengths(tab) == []
+
+  tab.finger_down(css("#board"), 180.0, 300.0)
+  tab.finger_move(css("#board"), 300.0, 300.0)
+  expect chalked_lengths(tab) == ["2"]
+  tab.cancel_touch()
+  expect chalked_lengths(tab) == [] and tab.is_disabled("Undo")
+}
+
+test "a pipe that can't be laid is explained" {
+  tab = open_house(1)
+  draw(tab, 2, 3, "uu")
+  expect tab.is_visible("No pipe can cross the window.")
+  draw(tab, 2, 3, "r")
+  expect tab.is_visible("An exposed end has just one pipe.") and chalked_lengths(tab) == ["1"]
+}
+
+test "erasing and wiping can be undone, and the drawing outlasts a reload" {
+  tab = open_house(2)
+  draw(tab, 1, 2, "rrrr")
+  draw(tab, 4, 2, "dd")
+  expect chalked_lengths(tab) == ["3", "1", "2"] and tab.count(css(".chalk .tee")) == 1
+  tab.click("Erase")
+  draw(tab, 4, 2, "r")
+  expect chalked_lengths(tab) == ["5"]
+  tab.click("Wipe the wall")
+  expect chalked_lengths(tab) == []
+  tab.click("Undo")
+  tab.click("Undo")
+  expect chalked_lengths(tab) == ["3", "1", "2"]
+  tab.click("Redo")
+  tab.reload()
+  expect chalked_lengths(tab) == ["5"]
+}
+
+test "two tabs add to one drawing, and neither can undo the other" {
+  (first, second) = (open_house(1), open_house(1))
+  draw(first, 2, 3, "rr")
+  draw(second, 4, 3, "r")
+  expect chalked_lengths(first) == ["3"] and first.is_disabled("Undo")
+}

@@ -1,0 +1,53 @@
+// One drag of the chalk or the cloth across the wall.
+import ./grid { Heading, Spot }
+import ./layout { Layout, pipes_along }
+import ./wall { Refusal, Wall }
+
+pub type Stroke { path: List<Spot>, is_erasing: Bool } where path.size >= 1
+
+pub fn Stroke.new(start: Spot, is_erasing: Bool = false) -> Stroke {
+  Stroke { path: [start], is_erasing }
+}
+
+fn Stroke.tip(self) -> Spot { @path[@path.size - 1] }
+
+// A quick pointer skips spots, so this fills them in. Chalk that backs up takes its line with it.
+pub fn Stroke.extend_to(edit self, target: Spot) {
+  while @tip() != target {
+    next = @tip().next(heading_toward(@tip(), target)) else panic("the target is off the wall")
+    is_backing_up = not @is_erasing and @path.size >= 2 and @path[@path.size - 2] == next
+    if is_backing_up { _ = @path.pop() } else { @path.push(next) }
+  }
+}
+
+fn heading_toward(from: Spot, to: Spot) -> Heading {
+  (across, down) = (to.column - from.column, to.row - from.row)
+  if across.abs() >= down.abs() {
+    return if across > 0 { :right } else { :left }
+  }
+
+  if down > 0 { :down } else { :up }
+}
+
+// `refusal` is the reason for the first pipe that had to be left out.
+pub data Redrawn { drawing: Layout, refusal: Refusal? = none }
+
+pub fn Stroke.applied_to(self, drawing: Layout, wall: Wall) -> Redrawn {
+  var redrawn = Redrawn { drawing }
+  for pipe in pipes_along(@path) {
+    if @is_erasing {
+      redrawn.drawing.remove(pipe)
+    } else if wall.lay(edit redrawn.drawing, pipe) is some(refusal) and redrawn.refusal is none {
+      redrawn.refusal = refusal
+    }
+  }
+
+  redrawn
+}
+
+test "a stroke joins any two spots by a shortest way" (from: Spot, to: Spot) {
+  var stroke = Stroke(from)
+  stroke.extend_to(to)
+  drawing = stroke.applied_to(Layout(), Wall { ends: [] }).drawing
+  expect drawing.pipes.size == from.distance_to(to) and drawing.distances_from(from).has(to)
+}

@@ -1,0 +1,58 @@
+// The tool in the player's hand, and what it's doing to the wall.
+import widgets/toasts
+import ../rules/grid { Spot }
+import ../rules/layout { Pipe }
+import ../rules/stroke { Stroke }
+import ../rules/wording { refusal_text }
+import ./game
+import ./listening
+
+pub type Tool = chalk | cloth
+
+pub var tool = Tool.chalk
+
+// A stroke is only shown until it's finished, so one that's interrupted leaves no mark.
+var unfinished: Stroke? = none
+
+pub live drawing = if @unfinished is some(it) {
+  it.applied_to(game.work.drawing, game.wall).drawing
+} else {
+  game.work.drawing
+}
+
+pub fn pick_up(chosen: Tool) {
+  abandon_stroke()
+  @tool = chosen
+}
+
+pub fn begin_stroke(start: Spot) { @unfinished = Stroke(start, is_erasing: @tool == :cloth) }
+
+pub fn extend_stroke(target: Spot) {
+  if edit @unfinished is some(it) { it.extend_to(target) }
+}
+
+pub fn abandon_stroke() { @unfinished = none }
+
+pub fn finish_stroke() {
+  finished = @unfinished.take() else return
+  redrawn = finished.applied_to(game.work.drawing, game.wall)
+  game.redraw(redrawn.drawing)
+  if redrawn.refusal is some(refusal) { toasts.show(refusal_text(refusal), duration: 3s) }
+}
+
+// `gap` is the place for a pipe that the tap fell on, if any.
+pub fn tap(spot: Spot, gap: Pipe? = none) {
+  if game.wall.ends.has(spot) {
+    listening.knock_on(spot)
+  } else if game.wall.valves.has(spot) {
+    listening.turn(spot)
+  } else if gap is some(pipe) {
+    toggle(pipe)
+  }
+}
+
+fn toggle(pipe: Pipe) {
+  @unfinished = Stroke(pipe.from, is_erasing: @tool == :cloth or game.work.drawing.pipes.has(pipe))
+  extend_stroke(pipe.to)
+  finish_stroke()
+}

@@ -1,0 +1,78 @@
+// Turns the pointer's and the keyboard's events on the wall into taps and strokes.
+import ../rules/grid { Heading, Spot }
+import ../state/sketch
+import ./geometry { Point, point_under }
+
+// A press that moves less than this many meters is a tap.
+const tap_slack = 0.25
+
+type Press { pointer: Int, origin: Point, is_drag: Bool = false }
+
+var held: Press? = none
+
+// The spot that the arrow keys have reached.
+pub var cursor = Spot(5, 2)
+
+pub fn press(event: PointerEvent) {
+  if event.button != 0 { return }
+
+  // A second finger takes over from the first.
+  cancel()
+  @held = Press { pointer: event.id, origin: point_under(event) }
+}
+
+pub fn move(event: PointerEvent) {
+  current = @held else return
+  if current.pointer != event.id { return }
+
+  point = point_under(event)
+  if not current.is_drag and point.distance_to(current.origin) > tap_slack {
+    @held = Press { ..current, is_drag: true }
+    sketch.begin_stroke(current.origin.nearest_spot())
+  }
+
+  sketch.extend_stroke(point.nearest_spot())
+}
+
+pub fn release(event: PointerEvent) {
+  current = @held else return
+  if current.pointer != event.id { return }
+
+  @held = none
+  if current.is_drag {
+    sketch.finish_stroke()
+  } else if current.origin.is_on_wall() {
+    sketch.tap(current.origin.nearest_spot(), gap: current.origin.gap())
+  }
+}
+
+pub fn cancel() {
+  @held = none
+  sketch.abandon_stroke()
+}
+
+pub fn press_key(event: KeyEvent) {
+  if event.alt or event.ctrl or event.meta { return }
+  match event.key {
+    "ArrowUp" => step(:up, event.shift)
+    "ArrowRight" => step(:right, event.shift)
+    "ArrowDown" => step(:down, event.shift)
+    "ArrowLeft" => step(:left, event.shift)
+    "Enter" | " " => if not event.repeat { sketch.tap(@cursor) }
+    "Escape" => cancel()
+    else => return
+  }
+
+  event.prevent_default()
+}
+
+fn step(heading: Heading, is_drawing: Bool) {
+  next = @cursor.next(heading) else return
+  if is_drawing {
+    sketch.begin_stroke(@cursor)
+    sketch.extend_stroke(next)
+    sketch.finish_stroke()
+  }
+
+  @cursor = next
+}

@@ -1,0 +1,50 @@
+import icons { Icon }
+import ../rules/layout { Layout }
+import ../state/game
+import ../state/sketch
+
+pub view Toolbar() {
+  <div class="toolbar">
+    <div class="segmented" role="group" aria-label="Tool">
+      <button aria-pressed={sketch.tool == :chalk} on.click={sketch.pick_up(:chalk)}>
+        <Icon name={icons.pencil}/>"Draw"
+      </button>
+      <button aria-pressed={sketch.tool == :cloth} on.click={sketch.pick_up(:cloth)}>
+        <Icon name={icons.eraser}/>"Erase"
+      </button>
+    </div>
+    <button
+      class="ghost icon"
+      aria-label="Undo"
+      data-tip="Undo"
+      disabled={not game.history.can_undo()}
+      on.click={game.undo_drawing()}
+    >
+      <Icon name={icons.undo_2}/>
+    </button>
+    <button
+      class="ghost icon"
+      aria-label="Redo"
+      data-tip="Redo"
+      disabled={not game.history.can_redo()}
+      on.click={game.redo_drawing()}
+    >
+      <Icon name={icons.redo_2}/>
+    </button>
+    <button
+      class="ghost icon"
+      aria-label="Wipe the wall"
+      data-tip="Wipe the wall"
+      disabled={game.work.drawing.pipes.is_empty()}
+      on.click={game.redraw(Layout())}
+    >
+      <Icon name={icons.trash_2}/>
+    </button>
+  </div>
+  <p class="tip">{tip_for(sketch.tool)}</p>
+}
+
+table tip_for(tool: sketch.Tool) -> Str {
+  :chalk => "Drag from dot to dot to chalk a pipe. The dots are 1 m apart, and a loose end is a cap."
+  :cloth => "Drag along a chalk line, or tap it between two dots, to rub it out."
+}
