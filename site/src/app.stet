@@ -2,6 +2,7 @@ import widgets/toasts
 import widgets/tooltips
 import ./state/game
 import ./state/speaker { Speaker, WebAudio }
+import ./views/advice_panel { AdvicePanel }
 import ./views/board { Board }
 import ./views/echo_panel { EchoPanel }
 import ./views/masthead { Masthead }
@@ -18,7 +19,7 @@ view Page() {
         <p>{game.call_out.story}</p>
       </section>
       <div class="house"><Board/><Toolbar/></div>
-      <div class="bench"><EchoPanel/></div>
+      <div class="bench"><EchoPanel/><AdvicePanel/></div>
     </main>
     <toasts.ToastList/>
     <tooltips.Tooltips/>

@@ -1,4 +1,4 @@
-import test_tabs { BrowserTab, css, open_tab }
+import test_tabs { BrowserTab, css, open_tab, wait }
 
 pub fn open_house(number: Int) -> BrowserTab {
   tab = open_tab("/")
@@ -48,3 +48,8 @@ pub fn draw(tab: BrowserTab, column: Int, row: Int, steps: Str) {
 }
 
 pub fn chalked_lengths(tab: BrowserTab) -> List<Text> { tab.texts(css(".length")) }
+
+pub fn hear(tab: BrowserTab, button: Str) {
+  tab.click(button)
+  wait(5s)
+}

@@ -1,5 +1,5 @@
-import test_tabs { browser_only, css, wait }
-import ./helpers { open_house, spikes }
+import test_tabs { css, wait }
+import ./helpers { draw, open_house, spikes }
 import ./rules/echoes { Trace }
 import ./state/speaker { Speaker }
 
@@ -25,10 +25,16 @@ test "a knock plays the wall's echoes, unless the page is muted"
 }
 
 test "a real browser plays one knock after another" with test_tabs {
-  browser_only()
   tab = open_house(2)
   tab.click("Knock on A")
   tab.click("Knock on B")
   tab.click("Mute")
   expect tab.count(css(".playhead")) == 1 and tab.browser_messages() == []
+}
+
+test "the drawing can be heard too" with test_tabs, Speaker = SilentSpeaker {} {
+  tab = open_house(1)
+  draw(tab, 2, 3, "rr")
+  for button in ["Knock on A", "Hear your drawing", "Hear the wall"] { tab.click(button) }
+  expect Speaker.play.calls.map(call => call.args.trace.echo_beats()[0]) == [10, 4, 10]
 }

@@ -5,9 +5,14 @@ import ../rules/echoes { Beat, last_beat }
 import ../rules/fittings { Knock }
 import ../rules/grid { Spot }
 import ../rules/sound { beat_milliseconds }
+import ../rules/verdict { Verdict, verdict_on }
 import ./game
+import ./sketch
 import ./speaker { Speaker }
 
+pub type Source = wall | drawing
+
+pub var source = Source.wall
 pub var end: Spot? = none
 pub var shut_valves: List<Spot> = []
 
@@ -24,7 +29,7 @@ live muted = storage.slot("knock-on-the-pipes.muted", false)
 
 pub live is_muted = @muted.value
 pub live knock = @end.map(spot => game.wall.knock(spot, @shut_valves))
-pub live traces = @knock.map(it => compare(game.house, game.work.drawing, it))
+pub live traces = @knock.map(it => compare(game.house, sketch.drawing, it))
 
 // A trace is written as it's first heard. After that, all of it stays in view.
 pub live heard_until: Int = if @is_first_hearing and @playhead is some(beats) {
@@ -33,9 +38,28 @@ pub live heard_until: Int = if @is_first_hearing and @playhead is some(beats) {
   last_beat
 }
 
+live full_verdict = @knock.map(it => verdict_on(game.house, sketch.drawing, it))
+
+// The verdict waits until the echoes that it's about have been heard.
+pub live finding: Verdict? = match @full_verdict {
+  some(:differs(mismatch)) if mismatch.beat <= @heard_until => @full_verdict
+  else => if @heard_until == last_beat { @full_verdict } else { none }
+}
+
+pub live first_difference: Beat? = if @finding is some(:differs(mismatch)) {
+  mismatch.beat
+} else {
+  none
+}
+
+pub fn strike(chosen: Knock) {
+  @shut_valves = chosen.shut_valves
+  knock_on(chosen.at)
+}
+
 pub fn knock_on(spot: Spot) {
   @end = spot
-  play()
+  play(:wall)
 }
 
 // Turning a valve repeats the knock, so that the trace always belongs to the valves as they are.
@@ -46,7 +70,7 @@ pub fn turn(valve: Spot) {
     @shut_valves.push(valve)
   }
 
-  play()
+  play(:wall)
 }
 
 pub fn inspect(beat: Beat?) { @inspected = beat }
@@ -56,13 +80,17 @@ pub fn toggle_mute() {
   Speaker.stop()
 }
 
-action play() {
+pub action play(chosen: Source) {
   restart if running
 
   struck = @knock else return
   @is_first_hearing = not @knocks_tried.has(struck)
   @knocks_tried.add(struck)
-  if not @is_muted and @traces is some(traces) { Speaker.play(traces.wall) }
+  @source = chosen
+  if not @is_muted and @traces is some(traces) {
+    Speaker.play(if chosen == :wall { traces.wall } else { traces.drawing })
+  }
+
   @playhead = 0.0
   start = await Window.next_frame()
   loop {

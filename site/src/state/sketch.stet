@@ -5,7 +5,6 @@ import ../rules/layout { Pipe }
 import ../rules/stroke { Stroke }
 import ../rules/wording { refusal_text }
 import ./game
-import ./listening
 
 pub type Tool = chalk | cloth
 
@@ -40,18 +39,7 @@ pub fn finish_stroke() {
   if redrawn.refusal is some(refusal) { toasts.show(refusal_text(refusal), duration: 3s) }
 }
 
-// `gap` is the place for a pipe that the tap fell on, if any.
-pub fn tap(spot: Spot, gap: Pipe? = none) {
-  if game.wall.ends.has(spot) {
-    listening.knock_on(spot)
-  } else if game.wall.valves.has(spot) {
-    listening.turn(spot)
-  } else if gap is some(pipe) {
-    toggle(pipe)
-  }
-}
-
-fn toggle(pipe: Pipe) {
+pub fn toggle(pipe: Pipe) {
   @unfinished = Stroke(pipe.from, is_erasing: @tool == :cloth or game.work.drawing.pipes.has(pipe))
   extend_stroke(pipe.to)
   finish_stroke()

@@ -2,3 +2,7 @@ svg { width: 100%; border-radius: 12px; cursor: crosshair; touch-action: none; u
 
 .cursor { display: none; fill: none; stroke: white; stroke-width: 2.5 }
 svg:focus-visible .cursor { display: inline }
+
+.marker { fill: none; stroke: white; stroke-width: 3; stroke-dasharray: 7 4 }
+.marker.wrong { stroke: var(--wrong) }
+.crooked { stroke: var(--wrong); stroke-width: 5; stroke-linecap: round }

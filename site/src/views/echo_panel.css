@@ -8,3 +8,7 @@
 /* Two lines are kept for the reading, so that nothing jumps as the pointer crosses the trace. */
 p { min-height: 2lh; font-size: 0.83rem; color: var(--muted-foreground) }
 strong { display: block; color: var(--foreground); font-weight: 600 }
+
+.replays { display: grid; grid-template-columns: 1fr 1fr; gap: 0.5rem }
+.replays .wall { color: var(--copper) }
+.replays .drawing { color: var(--chalk) }

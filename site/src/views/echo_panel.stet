@@ -10,6 +10,22 @@ pub view EchoPanel() {
     <Controls/>
     <TraceChart/>
     <p id="reading" aria-live="polite"><Reading/></p>
+    <div class="replays">
+      <button
+        class="small wall"
+        disabled={listening.knock is none}
+        on.click={listening.play(:wall)}
+      >
+        <Icon name={icons.play}/>"Hear the wall"
+      </button>
+      <button
+        class="small drawing"
+        disabled={listening.knock is none}
+        on.click={listening.play(:drawing)}
+      >
+        <Icon name={icons.play}/>"Hear your drawing"
+      </button>
+    </div>
   </section>
 }
 
@@ -43,15 +59,16 @@ view Controls() {
 }
 
 view Reading() {
-  knock = listening.knock else return
-
   if listening.traces is some(traces)
       and listening.inspected is some(beat)
       and beat <= listening.heard_until {
     <strong>"Beat {beat}, or {beat / 2} m out and back. "</strong>
     {reading(traces, beat)}
-  } else {
+  } else if listening.knock is some(knock) {
     <strong>"Knock on {knock_name(game.wall, knock)}. "</strong>
     "Point at an echo to inspect it."
+  } else {
+    <strong>"Echoes are played fifty times slower. "</strong>
+    "The wall's are traced in copper, and your drawing's in blue."
   }
 }

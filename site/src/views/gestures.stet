@@ -1,5 +1,8 @@
 // Turns the pointer's and the keyboard's events on the wall into taps and strokes.
 import ../rules/grid { Heading, Spot }
+import ../rules/layout { Pipe }
+import ../state/game
+import ../state/listening
 import ../state/sketch
 import ./geometry { Point, point_under }
 
@@ -42,7 +45,18 @@ pub fn release(event: PointerEvent) {
   if current.is_drag {
     sketch.finish_stroke()
   } else if current.origin.is_on_wall() {
-    sketch.tap(current.origin.nearest_spot(), gap: current.origin.gap())
+    tap(current.origin.nearest_spot(), gap: current.origin.gap())
+  }
+}
+
+// `gap` is the place for a pipe that the tap fell on, if any.
+fn tap(spot: Spot, gap: Pipe? = none) {
+  if game.wall.ends.has(spot) {
+    listening.knock_on(spot)
+  } else if game.wall.valves.has(spot) {
+    listening.turn(spot)
+  } else if gap is some(pipe) {
+    sketch.toggle(pipe)
   }
 }
 
@@ -58,7 +72,7 @@ pub fn press_key(event: KeyEvent) {
     "ArrowRight" => step(:right, event.shift)
     "ArrowDown" => step(:down, event.shift)
     "ArrowLeft" => step(:left, event.shift)
-    "Enter" | " " => if not event.repeat { sketch.tap(@cursor) }
+    "Enter" | " " => if not event.repeat { tap(@cursor) }
     "Escape" => cancel()
     else => return
   }

@@ -12,3 +12,5 @@ text { font-size: 12px; text-anchor: middle; fill: #8fa3b3 }
 .inspected { fill: #ffffff18 }
 
 .wall { fill: #f5a25d99; stroke: var(--copper); stroke-width: 1.5; stroke-linejoin: round }
+.drawing { fill: none; stroke: var(--chalk); stroke-width: 2; stroke-linejoin: round }
+.difference { fill: #ff8b9420; stroke: #ff8b9490 }

@@ -57,6 +57,7 @@ pub view TraceChart() {
     <Scale/>
     if listening.traces is some(traces) {
       if listening.inspected is some(beat) { <Band beat={beat} class="inspected"/> }
+      if listening.first_difference is some(beat) { <Band beat={beat} class="difference"/> }
       <Echoes traces={traces} until={listening.heard_until}/>
     } else {
       <text class="invitation" x="230" y="78">"Knock on a pipe end, and listen."</text>
@@ -83,6 +84,7 @@ view Band(beat: Beat, ...rect) {
 
 view Echoes(traces: Comparison, until: Int) {
   <path class="wall" d={outline(traces.wall, until)}/>
+  <path class="drawing" d={outline(traces.drawing, until)}/>
   for beat in traces.wall.echo_beats().filter(it => it <= until) {
     level = traces.wall.level(beat)
     gap = if level > 0.0 { -5 } else { 14 }

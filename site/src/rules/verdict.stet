@@ -1,0 +1,98 @@
+// What to tell the player about their drawing, after a knock.
+import ./comparison { Fault, Mismatch, compare, sounds_right, telling_knock }
+import ./fittings { Knock, fitting_at }
+import ./grid { Spot }
+import ./house { House }
+import ./layout { Layout }
+import ./runs { Run, crooked_run }
+import ./wording { knock_name }
+
+pub type Verdict = differs(Mismatch) | differs_elsewhere(Knock) | crooked(Run) | matches
+
+pub fn verdict_on(house: House, drawing: Layout, knock: Knock) -> Verdict {
+  claim if compare(house, drawing, knock).earliest_mismatch() is some(first) {
+    result == :differs(first)
+  }
+
+  claim if result is :matches | :crooked(_) {
+    every other in house.wall.all_knocks() { sounds_right(house, drawing, other) }
+  }
+
+  if compare(house, drawing, knock).earliest_mismatch() is some(mismatch) {
+    return :differs(mismatch)
+  }
+
+  if telling_knock(house, drawing) is some(other) { return :differs_elsewhere(other) }
+  if crooked_run(house.wall, drawing) is some(run) { return :crooked(run) }
+  :matches
+}
+
+// Returns the spots of a layout from which an echo would first come back at this beat.
+pub fn spots_answering(layout: Layout, knock: Knock, beat: Int) -> List<Spot> {
+  distances = layout.distances_from(knock.at, stopping_at: knock.shut_valves)
+  distances.keys().filter(spot => distances.get(spot) == beat / 2)
+}
+
+pub data Advice { title: Text, text: Text }
+
+pub fn Verdict.advice(self, house: House, drawing: Layout, knock: Knock) -> Advice {
+  match self {
+    :differs(mismatch) => Advice {
+      title: "The first difference is at beat {mismatch.beat}",
+      text: "{fault_text(mismatch.fault)} {likely_cause(house, drawing, knock, mismatch)}",
+    }
+    :differs_elsewhere(other) => Advice {
+      title: "This knock matches, but another doesn't",
+      text: "Try a knock on {knock_name(house.wall, other)}.",
+    }
+    :crooked(_) => Advice {
+      title: "It sounds right, but it bends too much",
+      text: "The old plumber bent a pipe at most once between fittings, and his capped branch is straight. Look again at the run in pink.",
+    }
+    :matches => Advice {
+      title: "Every echo matches",
+      text: "No knock can tell your drawing from the wall. Cut where you've drawn the cap.",
+    }
+  }
+}
+
+table fault_text(fault: Fault) -> Str {
+  :missing     => "The wall has an echo that your drawing lacks."
+  :extra       => "Your drawing has an echo where the wall is silent."
+  :upside_down => "Your echo is on time, but the wrong way up."
+  :too_weak    => "Your echo is weaker than the wall's."
+  :too_strong  => "Your echo is stronger than the wall's."
+}
+
+// This goes by the traces and the drawing alone, so it gives away nothing that the player can't
+// see.
+fn likely_cause(house: House, drawing: Layout, knock: Knock, mismatch: Mismatch) -> Text {
+  traces = compare(house, drawing, knock)
+  is_wall_higher = traces.wall.strengths[mismatch.beat] > traces.drawing.strengths[mismatch.beat]
+  drawn =
+    spots_answering(drawing, knock, mismatch.beat).map(spot => fitting_at(drawing, knock, spot))
+  there = "{mismatch.beat / 2} m from {house.wall.name_of(knock.at)}"
+
+  if is_wall_higher {
+    if drawn.has(:tee) {
+      return "You've drawn a tee {there}, and it may not belong there."
+    }
+
+    if drawn.has(:open_end) {
+      return "You reach an open end {there}, which may be too soon."
+    }
+
+    valve = if knock.shut_valves.is_empty() { "" } else { " or a shut valve" }
+    return "Look for a cap{valve} {there}, counting along the pipes."
+  }
+
+  if drawn.has(:cap) {
+    return "Your pipe stops {there}, so it answers like a cap. Try carrying it on, or branching it."
+  }
+
+  if drawn.has(:shut_valve) {
+    return "You reach a shut valve {there}, which may be too soon."
+  }
+
+  "Look for a tee or an open end {there}, counting along the pipes."
+}

@@ -1,0 +1,33 @@
+// Says how the drawing's echoes compare with the wall's.
+import icons { Icon }
+import ../state/game
+import ../state/listening
+import ../state/sketch
+
+pub view AdvicePanel() {
+  <section
+    id="advice"
+    class="panel"
+    class.wrong={listening.finding is some(:differs(_) | :crooked(_))}
+    class.right={listening.finding is some(:matches)}
+    role="status"
+  >
+    if listening.finding is some(verdict) and listening.knock is some(knock) {
+      advice = verdict.advice(game.house, sketch.drawing, knock)
+      <h3>{advice.title}</h3>
+      <p>{advice.text}</p>
+      if verdict is :differs_elsewhere(other) {
+        <button on.click={listening.strike(other)}>
+          <Icon name={icons.hammer}/>"Try that knock"
+        </button>
+      }
+    } else if listening.knock is none {
+      <h3>"Find the forgotten cap"</h3>
+      <p>
+        "Tap a copper pipe end to knock on it. Chalk the pipes that you think are in the wall, until your echoes match the real ones. Then make your one cut."
+      </p>
+    } else {
+      <h3>"Listening…"</h3>
+    }
+  </section>
+}
