@@ -1,3 +1,4 @@
+import widgets/dialog
 import widgets/toasts
 import widgets/tooltips
 import ./state/game
@@ -6,6 +7,7 @@ import ./views/advice_panel { AdvicePanel }
 import ./views/board { Board }
 import ./views/echo_panel { EchoPanel }
 import ./views/masthead { Masthead }
+import ./views/outcome_panel { OutcomePanel }
 import ./views/toolbar { Toolbar }
 
 with Speaker = WebAudio {}
@@ -18,9 +20,16 @@ view Page() {
         <h2>{game.call_out.name} " " <small>"{game.number} Solder Street"</small></h2>
         <p>{game.call_out.story}</p>
       </section>
-      <div class="house"><Board/><Toolbar/></div>
-      <div class="bench"><EchoPanel/><AdvicePanel/></div>
+      <div class="house">
+        <Board/>
+        if game.outcome is some(outcome) { <OutcomePanel outcome={outcome}/> } else { <Toolbar/> }
+      </div>
+      <div class="bench">
+        <EchoPanel/>
+        if not game.is_cut { <AdvicePanel/> }
+      </div>
     </main>
+    <dialog.ConfirmDialog/>
     <toasts.ToastList/>
     <tooltips.Tooltips/>
   </div>

@@ -53,3 +53,14 @@ pub fn hear(tab: BrowserTab, button: Str) {
   tab.click(button)
   wait(5s)
 }
+
+pub fn aim_saw(tab: BrowserTab, column: Int, row: Int) {
+  tab.click("Cut")
+  move_cursor(tab, column, row)
+  tab.press_in(css("#board"), "enter")
+}
+
+pub fn cut(tab: BrowserTab, column: Int, row: Int) {
+  aim_saw(tab, column, row)
+  tab.click("Make the cut")
+}

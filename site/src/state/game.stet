@@ -2,6 +2,7 @@
 import json { Json }
 import storage
 import extra/undo
+import ../rules/grid { Spot }
 import ../rules/job { Job, Step }
 import ../rules/layout { Layout }
 import ../rules/street { HouseNumber }
@@ -21,6 +22,8 @@ pub live call_out = street.call_out(@number)
 pub live house = @call_out.house
 pub live wall = @house.wall
 pub live work = @progress.value.jobs.get(@number) else Job()
+pub live is_cut = @work.cut is not none
+pub live outcome = @work.outcome(@house)
 
 fn apply(step: Step) {
   here = @number
@@ -41,4 +44,12 @@ pub fn undo_drawing() {
 pub fn redo_drawing() {
   var drawing = @work.drawing
   if @history.redo(edit drawing) { apply(:draw(drawing)) }
+}
+
+pub fn cut(spot: Spot) { apply(:cut(spot)) }
+
+pub fn start_over() {
+  here = @number
+  @progress.change(it => it.jobs[here] = Job())
+  @history.clear()
 }

@@ -75,6 +75,16 @@ pub fn turn(valve: Spot) {
 
 pub fn inspect(beat: Beat?) { @inspected = beat }
 
+pub fn forget() {
+  play.stop()
+  Speaker.stop()
+  @end = none
+  @shut_valves = []
+  @playhead = none
+  @inspected = none
+  @knocks_tried = Set()
+}
+
 pub fn toggle_mute() {
   @muted.set(not @is_muted)
   Speaker.stop()

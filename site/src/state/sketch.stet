@@ -6,7 +6,7 @@ import ../rules/stroke { Stroke }
 import ../rules/wording { refusal_text }
 import ./game
 
-pub type Tool = chalk | cloth
+pub type Tool = chalk | cloth | saw
 
 pub var tool = Tool.chalk
 
@@ -24,7 +24,10 @@ pub fn pick_up(chosen: Tool) {
   @tool = chosen
 }
 
-pub fn begin_stroke(start: Spot) { @unfinished = Stroke(start, is_erasing: @tool == :cloth) }
+pub fn begin_stroke(start: Spot, is_erasing: Bool = false) {
+  if game.is_cut or @tool == :saw { return }
+  @unfinished = Stroke(start, is_erasing: is_erasing or @tool == :cloth)
+}
 
 pub fn extend_stroke(target: Spot) {
   if edit @unfinished is some(it) { it.extend_to(target) }
@@ -40,7 +43,7 @@ pub fn finish_stroke() {
 }
 
 pub fn toggle(pipe: Pipe) {
-  @unfinished = Stroke(pipe.from, is_erasing: @tool == :cloth or game.work.drawing.pipes.has(pipe))
+  begin_stroke(pipe.from, is_erasing: game.work.drawing.pipes.has(pipe))
   extend_stroke(pipe.to)
   finish_stroke()
 }

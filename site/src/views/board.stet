@@ -4,7 +4,9 @@ import ../rules/verdict { spots_answering }
 import ../state/game
 import ../state/listening
 import ../state/sketch
+import ../state/visits
 import ./chalk { Chalk }
+import ./copper { Aftermath, BareWall, Copper }
 import ./fixtures { PipeEnd, Valve }
 import ./geometry { move_to, path_of, picture_height, picture_width }
 import ./gestures
@@ -13,6 +15,7 @@ import ./scenery { Scenery }
 pub view Board() {
   <svg
     id="board"
+    class.sawing={sketch.tool == :saw and not game.is_cut}
     viewBox="0 0 {picture_width} {picture_height}"
     role="application"
     tabindex="0"
@@ -23,10 +26,16 @@ pub view Board() {
     on.pointercancel={gestures.cancel()}
     on.keydown={gestures.press_key(event)}
   >
-    <Scenery wall={game.wall} number={game.number}/>
+    <Scenery wall={game.wall} number={game.number}>
+      if game.work.cut is some(cut) { <BareWall cut={cut}/> }
+    </Scenery>
     <Chalk wall={game.wall} drawing={sketch.drawing}/>
     if listening.finding is some(:crooked(run)) {
       <path class="crooked" d={path_of(pipes_along(run.spots))}/>
+    }
+    if game.work.cut is some(cut) and game.outcome is some(outcome) {
+      <Copper house={game.house}/>
+      <Aftermath cut={cut} find={outcome.find}/>
     }
     for end in game.wall.ends key end {
       <PipeEnd spot={end} name={game.wall.name_of(end)} is_knocked={listening.end == end}/>
@@ -39,6 +48,9 @@ pub view Board() {
       />
     }
     <Markers/>
+    if visits.aim is some(spot) {
+      <path class="aim" transform={move_to(spot)} d="M-18 -18l36 36M18 -18l-36 36"/>
+    }
     <rect
       class="cursor"
       transform={move_to(gestures.cursor)}

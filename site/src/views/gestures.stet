@@ -4,6 +4,7 @@ import ../rules/layout { Pipe }
 import ../state/game
 import ../state/listening
 import ../state/sketch
+import ../state/visits
 import ./geometry { Point, point_under }
 
 // A press that moves less than this many meters is a tap.
@@ -55,6 +56,8 @@ fn tap(spot: Spot, gap: Pipe? = none) {
     listening.knock_on(spot)
   } else if game.wall.valves.has(spot) {
     listening.turn(spot)
+  } else if sketch.tool == :saw and not game.is_cut {
+    visits.cut_at(spot)
   } else if gap is some(pipe) {
     sketch.toggle(pipe)
   }

@@ -3,8 +3,8 @@ import ../rules/grid { all_spots }
 import ../rules/wall { Wall, rooms }
 import ./geometry { meter, move_to, x_of, y_of }
 
-// The house's number chooses its wallpaper.
-pub view Scenery(wall: Wall, number: Int) {
+// The house's number chooses its wallpaper. The children go over that, and under the windows.
+pub view Scenery(wall: Wall, number: Int, children: view()) {
   <g aria-hidden="true">
     <Patterns/>
     <Outside/>
@@ -13,6 +13,7 @@ pub view Scenery(wall: Wall, number: Int) {
         <Room width={room.width * meter}/>
       </g>
     }
+    children()
     for obstacle in wall.obstacles key obstacle.corner {
       <g class="obstacle" transform={move_to(obstacle.corner)}>
         match obstacle.feature {

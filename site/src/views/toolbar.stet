@@ -40,6 +40,13 @@ pub view Toolbar() {
     >
       <Icon name={icons.trash_2}/>
     </button>
+    <button
+      class="saw"
+      aria-pressed={sketch.tool == :saw}
+      on.click={sketch.pick_up(if sketch.tool == :saw { :chalk } else { :saw })}
+    >
+      <Icon name={icons.crosshair}/>"Cut"
+    </button>
   </div>
   <p class="tip">{tip_for(sketch.tool)}</p>
 }
@@ -47,4 +54,5 @@ pub view Toolbar() {
 table tip_for(tool: sketch.Tool) -> Str {
   :chalk => "Drag from dot to dot to chalk a pipe. The dots are 1 m apart, and a loose end is a cap."
   :cloth => "Drag along a chalk line, or tap it between two dots, to rub it out."
+  :saw   => "Tap the dot where you think the cap is."
 }

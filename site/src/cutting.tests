@@ -1,0 +1,57 @@
+import test_tabs { css }
+import ./helpers { aim_saw, chalked_lengths, cut, draw, open_house }
+
+with test_tabs
+
+test "cutting at the cap wins, and shows the plumbing" {
+  tab = open_house(1)
+  draw(tab, 2, 3, "rrrrr")
+  expect tab.count(css(".copper")) == 0
+  cut(tab, 7, 3)
+  expect tab.texts(css(".earned")) == ["Found the cap", "Matched every echo", "Took no hints"]
+  expect tab.attribute(css(".copper .body"), "d") == tab.attribute(css(".chalk .line"), "d")
+  expect tab.attribute(css(".copper .cap"), "transform") == "matrix(-1 0 0 -1 480 300)"
+}
+
+test "a lucky cut earns no star for the drawing" {
+  tab = open_house(1)
+  cut(tab, 7, 3)
+  expect tab.texts(css(".earned")) == ["Found the cap", "Took no hints"]
+}
+
+test "a miss is final, even after a reload, until the job is started again" {
+  tab = open_house(1)
+  cut(tab, 9, 2)
+  expect tab.is_visible("Nothing but lath and mouse dust")
+  expect tab.has_text(css("#outcome"), "The cap was 3 m away")
+  tab.press_in(css("#board"), "enter")
+  expect not tab.is_visible("Make the cut")
+
+  tab.reload()
+  draw(tab, 2, 3, "r")
+  expect chalked_lengths(tab) == []
+    and tab.attribute(css(".hole"), "transform") == "translate(600 240)"
+
+  tab.click("Plaster over and start again")
+  expect tab.count(css(".copper")) == 0
+  cut(tab, 6, 3)
+  expect tab.is_visible("Fetch a bucket: that pipe was full")
+}
+
+test "a cut can be called off, and isn't wasted on a window" {
+  tab = open_house(1)
+  aim_saw(tab, 3, 2)
+  expect tab.has_text(css("dialog"), "dot 4 from the left, in row 3")
+  tab.click("Keep listening")
+  tab.click("Draw")
+  aim_saw(tab, 1, 1)
+  expect tab.is_visible("There's no pipe behind the window.") and tab.count(css(".hole")) == 0
+}
+
+test "two tabs get one cut between them" {
+  (first, second) = (open_house(1), open_house(1))
+  aim_saw(first, 7, 3)
+  cut(second, 0, 0)
+  first.click("Make the cut")
+  expect first.is_visible("Nothing but lath and mouse dust")
+}

@@ -1,0 +1,40 @@
+// The steps that begin and end a job, which touch the game, the knock and the tools together.
+import widgets/dialog
+import widgets/toasts
+import ../rules/grid { Spot }
+import ./game
+import ./listening
+import ./sketch
+
+// Where the saw is held, while the player is asked whether to cut.
+pub var aim: Spot? = none
+
+pub action cut_at(spot: Spot) {
+  skip if running
+
+  if game.wall.obstacle_at(spot) is some(feature) {
+    toasts.show("There's no pipe behind the {feature.name}.", duration: 3s)
+    return
+  }
+
+  @aim = spot
+  is_sure = await dialog.confirm(
+    "Cut the wall here?",
+    detail: "That's dot {spot.column + 1} from the left, in row {spot.row + 1}. You only get one cut, and it has to be right on the cap.",
+    accept: "Make the cut",
+    decline: "Keep listening",
+  )
+
+  @aim = none
+  if is_sure { game.cut(spot) }
+}
+
+pub fn start_over() {
+  game.start_over()
+  put_tools_away()
+}
+
+fn put_tools_away() {
+  listening.forget()
+  sketch.pick_up(:chalk)
+}

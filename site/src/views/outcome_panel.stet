@@ -1,0 +1,41 @@
+// Says what the cut found.
+import icons { Icon }
+import ../rules/job { Find, Outcome }
+import ../state/game
+import ../state/visits
+
+pub view OutcomePanel(outcome: Outcome) {
+  is_found = outcome.find == :cap
+
+  <section id="outcome" class="panel" class.found={is_found} tabindex="-1" autofocus>
+    <h3>{headline(outcome.find)}</h3>
+    if is_found {
+      <ul>
+        <Star is_earned={true} label="Found the cap"/>
+        <Star is_earned={outcome.drawing_matches} label="Matched every echo"/>
+        <Star is_earned={outcome.is_unaided} label="Took no hints"/>
+      </ul>
+    } else if game.work.cut is some(cut) {
+      <p>
+        "The cap was {cut.distance_to(game.house.cap)} m away, counting along rows and columns."
+      </p>
+    }
+    <div class="row">
+      <button on.click={visits.start_over()}>"Plaster over and start again"</button>
+    </div>
+  </section>
+}
+
+table headline(find: Find) -> Str {
+  :cap       => "There it is!"
+  :live_pipe => "Fetch a bucket: that pipe was full"
+  :nothing   => "Nothing but lath and mouse dust"
+}
+
+view Star(is_earned: Bool, label: Str) {
+  <li class.earned={is_earned}>
+    <Icon name={icons.star}/>
+    if not is_earned { <span class="sr-only">"Not earned: "</span> }
+    {label}
+  </li>
+}
