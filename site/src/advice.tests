@@ -1,7 +1,8 @@
 import test_tabs { BrowserTab, css, wait }
-import ./helpers { draw, hear, open_house, spikes }
+import ./helpers { SilentSpeaker, draw, hear, open_house, spikes }
+import ./state/speaker { Speaker }
 
-with test_tabs
+with test_tabs, Speaker = SilentSpeaker {}
 
 fn title(tab: BrowserTab) -> Text { tab.texts(css("#advice h3"))[0] }
 

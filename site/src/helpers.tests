@@ -1,4 +1,14 @@
 import test_tabs { BrowserTab, css, open_tab, wait }
+import ./rules/echoes { Trace }
+import ./state/speaker { Speaker }
+
+// With this in place of Web Audio, a test that knocks can stay in the quicker, simulated browser.
+pub data SilentSpeaker {}
+
+pub SilentSpeaker is Speaker {
+  fn play(self, _trace: Trace) {}
+  fn stop(self) {}
+}
 
 pub fn open_house(number: Int) -> BrowserTab {
   tab = open_tab("/")

@@ -1,7 +1,8 @@
 import test_tabs { css, wait }
-import ./helpers { open_house, spikes }
+import ./helpers { SilentSpeaker, open_house, spikes }
+import ./state/speaker { Speaker }
 
-with test_tabs
+with test_tabs, Speaker = SilentSpeaker {}
 
 test "each echo is written on the trace as it arrives" {
   tab = open_house(2)

@@ -1,14 +1,6 @@
 import test_tabs { css, wait }
-import ./helpers { draw, open_house, spikes }
-import ./rules/echoes { Trace }
+import ./helpers { SilentSpeaker, draw, open_house, spikes }
 import ./state/speaker { Speaker }
-
-type SilentSpeaker {}
-
-SilentSpeaker is Speaker {
-  fn play(self, _trace: Trace) {}
-  fn stop(self) {}
-}
 
 test "a knock plays the wall's echoes, unless the page is muted"
     with test_tabs, Speaker = SilentSpeaker {} {
