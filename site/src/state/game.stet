@@ -21,7 +21,8 @@ pub var number: HouseNumber = @progress.value.last_visited
 pub live call_out = street.call_out(@number)
 pub live house = @call_out.house
 pub live wall = @house.wall
-pub live work = @progress.value.jobs.get(@number) else Job()
+pub live jobs = @progress.value.jobs
+pub live work = @jobs.get(@number) else Job()
 pub live is_cut = @work.cut is not none
 pub live outcome = @work.outcome(@house)
 
@@ -51,5 +52,11 @@ pub fn cut(spot: Spot) { apply(:cut(spot)) }
 pub fn start_over() {
   here = @number
   @progress.change(it => it.jobs[here] = Job())
+  @history.clear()
+}
+
+pub fn go_to(chosen: HouseNumber) {
+  @number = chosen
+  @progress.change(it => it.last_visited = chosen)
   @history.clear()
 }

@@ -2,6 +2,7 @@
 import widgets/dialog
 import widgets/toasts
 import ../rules/grid { Spot }
+import ../rules/street { HouseNumber }
 import ./game
 import ./listening
 import ./sketch
@@ -32,6 +33,12 @@ pub action cut_at(spot: Spot) {
 pub fn start_over() {
   game.start_over()
   put_tools_away()
+}
+
+pub fn go_to(number: HouseNumber) {
+  if number == game.number { return }
+  put_tools_away()
+  game.go_to(number)
 }
 
 fn put_tools_away() {

@@ -1,6 +1,7 @@
 // Says what the cut found.
 import icons { Icon }
 import ../rules/job { Find, Outcome }
+import ../rules/street { HouseNumber }
 import ../state/game
 import ../state/visits
 
@@ -21,6 +22,9 @@ pub view OutcomePanel(outcome: Outcome) {
       </p>
     }
     <div class="row">
+      if HouseNumber.of(game.number + 1) is some(next) {
+        <button class="primary" on.click={visits.go_to(next)}>"Next house"</button>
+      }
       <button on.click={visits.start_over()}>"Plaster over and start again"</button>
     </div>
   </section>

@@ -1,0 +1,37 @@
+import test_tabs { css }
+import ./helpers { SilentSpeaker, chalked_lengths, cut, draw, open_house }
+import ./state/speaker { Speaker }
+
+with test_tabs, Speaker = SilentSpeaker {}
+
+test "each house keeps its result" {
+  tab = open_house(1)
+  cut(tab, 7, 3)
+  tab.click("Next house")
+  cut(tab, 0, 0)
+  tab.reload()
+  expect tab.texts(css(".story h2")) == ["The Old Bakery 2 Solder Street"]
+  tab.click("Houses")
+  expect tab.texts(css(".door small"))[..3] == ["★★☆", "Missed", "To do"]
+}
+
+test "leaving in the middle of a knock takes nothing along, and the drawing waits" {
+  tab = open_house(4)
+  draw(tab, 0, 3, "rr")
+  for button in ["Shut valve 1", "Knock on C", "Houses", "Farther along"] { tab.click(button) }
+  tab.click(css(".door b", text: "14"))
+  expect tab.count(css(".pipe-end")) == 4 and Speaker.stop.calls.size == 1
+  expect tab.count(css(".playhead, .knocked, .shut, .length")) == 0 and tab.is_disabled("Undo")
+
+  for button in ["Houses", "Back"] { tab.click(button) }
+  tab.click(css(".door b", text: "4"))
+  expect chalked_lengths(tab) == ["2"]
+}
+
+test "the street ends" {
+  tab = open_house(999)
+  cut(tab, 0, 0)
+  expect not tab.is_visible("Next house")
+  tab.click("Houses")
+  expect tab.texts(css(".door b")) == ["997", "998", "999"] and tab.is_disabled("Farther along")
+}
