@@ -3,7 +3,7 @@ import widgets/toasts
 import widgets/tooltips
 import ./state/game
 import ./state/speaker { Speaker, WebAudio }
-import ./views/advice_panel { AdvicePanel }
+import ./views/advice_panel { AdvicePanel, Afterword }
 import ./views/board { Board }
 import ./views/echo_panel { EchoPanel }
 import ./views/masthead { Masthead }
@@ -26,7 +26,7 @@ view Page() {
       </div>
       <div class="bench">
         <EchoPanel/>
-        if not game.is_cut { <AdvicePanel/> }
+        if game.is_cut { <Afterword/> } else { <AdvicePanel/> }
       </div>
     </main>
     <dialog.ConfirmDialog/>

@@ -1,5 +1,5 @@
 import test_tabs { css, wait }
-import ./helpers { SilentSpeaker, open_house, spikes }
+import ./helpers { SilentSpeaker, cut, draw, open_house, spikes }
 import ./state/speaker { Speaker }
 
 with test_tabs, Speaker = SilentSpeaker {}
@@ -61,4 +61,21 @@ test "the pointer inspects the echo that's under it" {
   tab.point_at(css("#trace"), 178.0, 50.0)
   expect tab.texts(css("#reading"))
     == ["Beat 12, or 6 m out and back. The wall returns a peak of 44%, and your drawing nothing."]
+}
+
+test "a knock is seen only in the drawing, until the wall is cut" {
+  tab = open_house(2)
+  draw(tab, 1, 2, "drr")
+  tab.click("Knock on A")
+  wait(250ms)  // This is during the second beat.
+  expect tab.attribute(css(".pulse"), "transform") == "matrix(1 0 0 1 120 300)"
+
+  // During the fourth beat, a dip is on its way back from the tee, and two peaks have gone on.
+  cut(tab, 4, 5)
+  wait(5s)
+  tab.set_frame_rate(50)
+  tab.click("Knock on A")
+  wait(510ms)
+  expect tab.count(css(".pulse")) == 3
+  expect tab.attribute(css(".pulse.dip"), "transform") == "matrix(-1 0 0 -1 300 240)"
 }

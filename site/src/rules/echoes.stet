@@ -16,8 +16,10 @@ pub type Beat = Int where 0 <= it <= last_beat
 // The strength of what comes back at each beat, which is 0 for silence.
 pub data Trace { strengths: List<Int> } where strengths.size == last_beat + 1
 
-// Returns an echo as a part of the knock, from -1 to 1. This is only for showing and playing it.
-pub fn Trace.level(self, beat: Beat) -> F64 { F64(@strengths[beat]) / F64(3.pow(beat)) }
+// Returns a strength as a part of the knock, from -1 to 1. This is only for showing and playing it.
+pub fn level_of(strength: Int, beat: Beat) -> F64 { F64(strength) / F64(3.pow(beat)) }
+
+pub fn Trace.level(self, beat: Beat) -> F64 { level_of(@strengths[beat], beat) }
 
 pub fn Trace.echo_beats(self) -> List<Beat> {
   var beats = List<Beat>()
@@ -49,14 +51,14 @@ fn share(layout: Layout, knock: Knock, before: Leg, after: Leg) -> Int {
 }
 
 // Returns the pulses that travel during the first beat.
-pub fn first_pulses(layout: Layout, knock: Knock) -> List<Pulse> {
+fn first_pulses(layout: Layout, knock: Knock) -> List<Pulse> {
   claim are_pulses_at(result, layout, knock, 1)
 
   legs_of(layout).map(leg => Pulse { leg, strength: if leg.from == knock.at { 3 } else { 0 } })
 }
 
 // Returns the pulses that travel during the beat after these.
-pub fn next_pulses(layout: Layout, knock: Knock, pulses: [Pulse]) -> List<Pulse> {
+fn next_pulses(layout: Layout, knock: Knock, pulses: [Pulse]) -> List<Pulse> {
   pulses.map(after => Pulse {
     leg: after.leg,
     strength: pulses.sum(before => share(layout, knock, before.leg, after.leg) * before.strength),
@@ -76,6 +78,17 @@ pub fn trace_of(layout: Layout, knock: Knock) -> Trace {
   }
 
   Trace { strengths }
+}
+
+// Returns the pulses that set out at each beat, starting with the knock itself.
+pub fn pulses_by_beat(layout: Layout, knock: Knock) -> List<List<Pulse>> {
+  var beats = List<List<Pulse>>(), pulses = first_pulses(layout, knock)
+  for _ in 0..last_beat {
+    beats.push(pulses.filter(pulse => pulse.strength != 0))
+    pulses = next_pulses(layout, knock, pulses)
+  }
+
+  beats
 }
 
 // What's left of the knock, added up over every path of this many meters that ends with this leg.

@@ -31,3 +31,12 @@ pub view AdvicePanel() {
     }
   </section>
 }
+
+pub view Afterword() {
+  <section class="panel">
+    <h3>"The plaster is off"</h3>
+    <p>
+      "Knock again to watch each echo find its way through the real pipes. A solid pulse is a peak, and a hollow one is a dip."
+    </p>
+  </section>
+}

@@ -10,6 +10,7 @@ import ./copper { Aftermath, BareWall, Copper }
 import ./fixtures { PipeEnd, Valve }
 import ./geometry { move_to, path_of, picture_height, picture_width }
 import ./gestures
+import ./pulses { Pulses }
 import ./scenery { Scenery }
 
 pub view Board() {
@@ -37,6 +38,7 @@ pub view Board() {
       <Copper house={game.house}/>
       <Aftermath cut={cut} find={outcome.find}/>
     }
+    <Knocking/>
     for end in game.wall.ends key end {
       <PipeEnd spot={end} name={game.wall.name_of(end)} is_knocked={listening.end == end}/>
     }
@@ -76,5 +78,18 @@ view Markers() {
       transform={move_to(spot)}
       r={if game.wall.has_fixture(spot) { 29 } else { 17 }}
     />
+  }
+}
+
+// Until the cut, the knock is shown in the drawing, since its real path would give the game away.
+view Knocking() {
+  live pipes = if game.is_cut and listening.source == :wall {
+    game.house.plumbing
+  } else {
+    sketch.drawing
+  }
+
+  if listening.knock is some(knock) and listening.playhead is some(beats) {
+    <Pulses pipes={@pipes} knock={knock} playhead={beats}/>
   }
 }
