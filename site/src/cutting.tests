@@ -55,3 +55,13 @@ test "two tabs get one cut between them" {
   first.click("Make the cut")
   expect first.is_visible("Nothing but lath and mouse dust")
 }
+
+test "hints show the real runs but not the branch, and cost a star" {
+  tab = open_house(2)
+  tab.click("Hint")
+  expect tab.attribute(css(".hint"), "d") == "M120 240L180 240M180 240L240 240M240 240L300 240"
+  tab.click("Hint")
+  expect tab.count(css(".hint")) == 2 and tab.is_disabled("Hint")
+  cut(tab, 4, 5)
+  expect tab.texts(css(".earned")) == ["Found the cap"]
+}

@@ -3,8 +3,9 @@ import json { Json }
 import storage
 import extra/undo
 import ../rules/grid { Spot }
-import ../rules/job { Job, Step }
+import ../rules/job { Job, Step, hint_runs }
 import ../rules/layout { Layout }
+import ../rules/runs { Run }
 import ../rules/street { HouseNumber }
 
 data Progress { last_visited: HouseNumber = 1, jobs: Map<Int, Job> = Map() }
@@ -26,6 +27,10 @@ pub live work = @jobs.get(@number) else Job()
 pub live is_cut = @work.cut is not none
 pub live outcome = @work.outcome(@house)
 
+live all_hints = hint_runs(@house)
+pub live has_hint_left = @work.hints < @all_hints.size
+pub live hinted_runs: List<Run> = @all_hints[..min(@work.hints, @all_hints.size)]
+
 fn apply(step: Step) {
   here = @number
   @progress.change(it => it.jobs.get_or_insert(here, Job()).apply(step))
@@ -46,6 +51,8 @@ pub fn redo_drawing() {
   var drawing = @work.drawing
   if @history.redo(edit drawing) { apply(:draw(drawing)) }
 }
+
+pub fn take_hint() { apply(:take_hint) }
 
 pub fn cut(spot: Spot) { apply(:cut(spot)) }
 

@@ -30,6 +30,9 @@ pub view Board() {
     <Scenery wall={game.wall} number={game.number}>
       if game.work.cut is some(cut) { <BareWall cut={cut}/> }
     </Scenery>
+    for i, run in game.hinted_runs key i {
+      <path class="hint" d={path_of(pipes_along(run.spots))}/>
+    }
     <Chalk wall={game.wall} drawing={sketch.drawing}/>
     if listening.finding is some(:crooked(run)) {
       <path class="crooked" d={path_of(pipes_along(run.spots))}/>

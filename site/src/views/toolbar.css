@@ -1,4 +1,4 @@
 .toolbar { display: flex; flex-wrap: wrap; align-items: center; gap: 0.4rem }
 .tip { margin: 0; font-size: 0.85rem; color: var(--muted-foreground) }
-.saw { margin-left: auto; color: var(--brass); border-color: currentColor; font-weight: 700 }
+.saw { color: var(--brass); border-color: currentColor; font-weight: 700 }
 .saw[aria-pressed=true] { color: var(--ink); background: var(--brass) }

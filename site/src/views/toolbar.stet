@@ -41,6 +41,15 @@ pub view Toolbar() {
       <Icon name={icons.trash_2}/>
     </button>
     <button
+      class="ghost end"
+      aria-label="Hint"
+      data-tip="Shows one real run of pipe. Taking any hints costs a star."
+      disabled={not game.has_hint_left}
+      on.click={game.take_hint()}
+    >
+      <Icon name={icons.lightbulb}/><span class="wide-only">"Hint"</span>
+    </button>
+    <button
       class="saw"
       aria-pressed={sketch.tool == :saw}
       on.click={sketch.pick_up(if sketch.tool == :saw { :chalk } else { :saw })}
