@@ -2,7 +2,7 @@
 
 main {
   display: grid;
-  grid-template: "house story" auto "house bench" 1fr / minmax(0, 1.6fr) minmax(23rem, 1fr);
+  grid-template: "house story" auto "house bench" minmax(0, auto) "crib bench" 1fr / minmax(0, 1.6fr) minmax(23rem, 1fr);
   gap: 0.75rem 1.5rem;
   align-items: start;
 }
@@ -14,8 +14,9 @@ main {
 /* The house is kept short enough for its tools to fit in the window under it. */
 .house { grid-area: house; display: grid; gap: 0.6rem; width: min(100%, max(32rem, 150dvh - 18rem)); margin: 0 auto }
 .bench { grid-area: bench; display: grid; gap: 0.75rem }
+.crib { grid-area: crib }
 
 @media (max-width: 56rem) {
   .page { padding: 0.5rem 0.6rem 1rem }
-  main { grid-template: "story" "house" "bench" / minmax(0, 1fr) }
+  main { grid-template: "story" "house" "bench" "crib" / minmax(0, 1fr) }
 }

@@ -1,11 +1,14 @@
 import widgets/dialog
+import widgets/shortcuts
 import widgets/toasts
 import widgets/tooltips
+import ./state/commands
 import ./state/game
 import ./state/speaker { Speaker, WebAudio }
 import ./views/advice_panel { AdvicePanel, Afterword }
 import ./views/board { Board }
 import ./views/echo_panel { EchoPanel }
+import ./views/handbook { CribSheet }
 import ./views/masthead { Masthead }
 import ./views/outcome_panel { OutcomePanel }
 import ./views/toolbar { Toolbar }
@@ -13,7 +16,14 @@ import ./views/toolbar { Toolbar }
 with Speaker = WebAudio {}
 
 view Page() {
-  <div class="page dark">
+  var keys = shortcuts.Listener()
+
+  <div
+    class="page dark"
+    on.keydown={
+      if @keys.press(event, commands.available) is some(shortcut) { commands.run(shortcut) }
+    }
+  >
     <Masthead/>
     <main>
       <section class="story">
@@ -28,6 +38,7 @@ view Page() {
         <EchoPanel/>
         if game.is_cut { <Afterword/> } else { <AdvicePanel/> }
       </div>
+      <div class="crib"><CribSheet/></div>
     </main>
     <dialog.ConfirmDialog/>
     <toasts.ToastList/>
