@@ -33,12 +33,12 @@ view Page() {
       <div class="house">
         <Board/>
         if game.outcome is some(outcome) { <OutcomePanel outcome={outcome}/> } else { <Toolbar/> }
+        <div class="crib"><CribSheet/></div>
       </div>
       <div class="bench">
         <EchoPanel/>
         if game.is_cut { <Afterword/> } else { <AdvicePanel/> }
       </div>
-      <div class="crib"><CribSheet/></div>
     </main>
     <dialog.ConfirmDialog/>
     <toasts.ToastList/>

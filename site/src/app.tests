@@ -23,3 +23,15 @@ test "the shortcuts do what the handbook says" {
   expect tab.has_text(css("#reading"), "Knock on C with valve 2 shut.")
   expect chalked_lengths(tab) == ["1"] and tab.attribute("Cut", "aria-pressed") == "true"
 }
+
+test "the house, the trace and the advice fit a laptop together, and the page fits a phone" {
+  tab = open_house(6)
+  tab.resize(1280, 720)
+  for part in ["#board", ".toolbar", "#trace", "#advice"] {
+    box = tab.bounding_box(css(part))
+    expect box.y + box.height <= 720.0
+  }
+
+  tab.resize(360, 740)
+  expect not tab.overflows_horizontally(css("html"))
+}

@@ -1,15 +1,17 @@
 import test_tabs { css }
-import ./helpers { aim_saw, chalked_lengths, cut, draw, open_house }
+import ./helpers { aim_saw, cut, draw, open_house }
 
 with test_tabs
 
 test "cutting at the cap wins, and shows the plumbing" {
   tab = open_house(1)
   draw(tab, 2, 3, "rrrrr")
+  chalked = tab.attribute(css(".chalk .line"), "d")
   expect tab.count(css(".copper")) == 0
   cut(tab, 7, 3)
   expect tab.texts(css(".earned")) == ["Found the cap", "Matched every echo", "Took no hints"]
-  expect tab.attribute(css(".copper .body"), "d") == tab.attribute(css(".chalk .line"), "d")
+  expect tab.attribute(css(".copper .body"), "d") == chalked
+  expect tab.attribute(css(".old-chalk"), "d") == chalked
   expect tab.attribute(css(".copper .cap"), "transform") == "matrix(-1 0 0 -1 480 300)"
 }
 
@@ -29,7 +31,7 @@ test "a miss is final, even after a reload, until the job is started again" {
 
   tab.reload()
   draw(tab, 2, 3, "r")
-  expect chalked_lengths(tab) == []
+  expect tab.attribute(css(".old-chalk"), "d") == ""
     and tab.attribute(css(".hole"), "transform") == "translate(600 240)"
 
   tab.click("Plaster over and start again")

@@ -10,3 +10,4 @@ svg:focus-visible .cursor { display: inline }
 .sawing :global(.dot) { fill: var(--brass); stroke: #f0c56550; stroke-width: 12 }
 .aim { stroke: var(--brass); stroke-width: 8; stroke-linecap: round }
 .hint { stroke: var(--copper); stroke-width: 20; stroke-linecap: round; opacity: 0.5 }
+.old-chalk { stroke: var(--chalk); stroke-width: 3; stroke-linecap: round; stroke-dasharray: 3 7 }

@@ -30,16 +30,12 @@ pub view Board() {
     <Scenery wall={game.wall} number={game.number}>
       if game.work.cut is some(cut) { <BareWall cut={cut}/> }
     </Scenery>
-    for i, run in game.hinted_runs key i {
-      <path class="hint" d={path_of(pipes_along(run.spots))}/>
-    }
-    <Chalk wall={game.wall} drawing={sketch.drawing}/>
-    if listening.finding is some(:crooked(run)) {
-      <path class="crooked" d={path_of(pipes_along(run.spots))}/>
-    }
     if game.work.cut is some(cut) and game.outcome is some(outcome) {
       <Copper house={game.house}/>
+      <path class="old-chalk" d={path_of(sketch.drawing.pipes)}/>
       <Aftermath cut={cut} find={outcome.find}/>
+    } else {
+      <Guesswork/>
     }
     <Knocking/>
     for end in game.wall.ends key end {
@@ -52,7 +48,6 @@ pub view Board() {
         is_shut={listening.shut_valves.has(valve)}
       />
     }
-    <Markers/>
     if visits.aim is some(spot) {
       <path class="aim" transform={move_to(spot)} d="M-18 -18l36 36M18 -18l-36 36"/>
     }
@@ -66,6 +61,15 @@ pub view Board() {
       rx="10"
     />
   </svg>
+}
+
+view Guesswork() {
+  for i, run in game.hinted_runs key i { <path class="hint" d={path_of(pipes_along(run.spots))}/> }
+  <Chalk wall={game.wall} drawing={sketch.drawing}/>
+  if listening.finding is some(:crooked(run)) {
+    <path class="crooked" d={path_of(pipes_along(run.spots))}/>
+  }
+  <Markers/>
 }
 
 // Rings the spots of the drawing that answer at the inspected beat, or else at the first

@@ -1,14 +1,20 @@
 .controls, .valves { display: flex; flex-wrap: wrap; gap: 0.35rem }
 .valves { margin-left: auto }
-.controls button { padding-inline: 0.65rem }
+.controls button { min-width: 2.3rem; padding-inline: 0.6rem }
 .knock { color: var(--copper); border-color: #f5a25d80; font-weight: 700 }
 .knock.latest { color: var(--ink); background: var(--copper) }
 .valves [aria-pressed=true] { color: var(--ink); background: var(--wrong) }
 
 /* Two lines are kept for the reading, so that nothing jumps as the pointer crosses the trace. */
-p { min-height: 2lh; font-size: 0.83rem; color: var(--muted-foreground) }
+p { margin: 0; min-height: 2lh; font-size: 0.83rem; color: var(--muted-foreground) }
 strong { display: block; color: var(--foreground); font-weight: 600 }
 
 .replays { display: grid; grid-template-columns: 1fr 1fr; gap: 0.5rem }
 .replays .wall { color: var(--copper) }
 .replays .drawing { color: var(--chalk) }
+
+.controls { container-type: inline-size }
+
+@container (max-width: 25rem) {
+  .knock :global(svg) { display: none }
+}

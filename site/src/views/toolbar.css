@@ -2,3 +2,8 @@
 .tip { margin: 0; font-size: 0.85rem; color: var(--muted-foreground) }
 .saw { color: var(--brass); border-color: currentColor; font-weight: 700 }
 .saw[aria-pressed=true] { color: var(--ink); background: var(--brass) }
+
+@media (max-width: 28rem) {
+  .toolbar { gap: 0.1rem }
+  .segmented :global(svg) { display: none }
+}

@@ -1,9 +1,9 @@
 svg { width: 100%; border-radius: 8px; background: var(--ink); cursor: crosshair; touch-action: pan-y; user-select: none }
 
-text { font-size: 12px; text-anchor: middle; fill: #8fa3b3 }
+text { font-size: 13px; text-anchor: middle; fill: #8fa3b3 }
 .unit { text-anchor: start }
 .meters { fill: var(--cream); font-weight: 700 }
-.level { fill: var(--copper) }
+.level { fill: var(--copper); stroke: var(--ink); stroke-width: 3; paint-order: stroke }
 .invitation { font: italic 20px var(--font-heading); fill: var(--cream) }
 
 .rule { stroke: #ffffff0e }
