@@ -67,3 +67,14 @@ test "hints show the real runs but not the branch, and cost a star" {
   cut(tab, 4, 5)
   expect tab.texts(css(".earned")) == ["Found the cap"]
 }
+
+test "a finger's tap only asks about the cut, and a stray Enter doesn't make it" {
+  tab = open_house(1)
+  tab.resize(390, 700)
+  tab.click("Cut")
+  tab.finger_down(css("#board"), 600.0, 420.0)
+  tab.finger_up()
+  expect tab.has_text(css("dialog"), "dot 10 from the left, in row 6")
+  tab.press("enter")
+  expect tab.count(css(".hole")) == 0
+}

@@ -24,6 +24,7 @@ pub action cut_at(spot: Spot) {
     detail: "That's dot {spot.column + 1} from the left, in row {spot.row + 1}. You only get one cut, and it has to be right on the cap.",
     accept: "Make the cut",
     decline: "Keep listening",
+    is_destructive: true,
   )
 
   @aim = none

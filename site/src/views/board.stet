@@ -24,6 +24,7 @@ pub view Board() {
     on.pointerdown={gestures.press(event)}
     on.pointermove={gestures.move(event)}
     on.pointerup={gestures.release(event)}
+    on.click={gestures.click()}
     on.pointercancel={gestures.cancel()}
     on.keydown={gestures.press_key(event)}
   >

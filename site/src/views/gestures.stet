@@ -8,11 +8,15 @@ import ../state/visits
 import ./geometry { Point, point_under }
 
 // A press that moves less than this many meters is a tap.
-const tap_slack = 0.25
+const tap_slack = 0.35
 
 type Press { pointer: Int, origin: Point, is_drag: Bool = false }
 
 var held: Press? = none
+
+// A tap is acted on at the click that follows it. If it opened a dialog any sooner, a finger's
+// click could land on that dialog's button.
+var tapped: Point? = none
 
 // The spot that the arrow keys have reached.
 pub var cursor = Spot(5, 2)
@@ -46,8 +50,12 @@ pub fn release(event: PointerEvent) {
   if current.is_drag {
     sketch.finish_stroke()
   } else if current.origin.is_on_wall() {
-    tap(current.origin.nearest_spot(), gap: current.origin.gap())
+    @tapped = current.origin
   }
+}
+
+pub fn click() {
+  if @tapped.take() is some(point) { tap(point.nearest_spot(), gap: point.gap()) }
 }
 
 // `gap` is the place for a pipe that the tap fell on, if any.
@@ -65,6 +73,7 @@ fn tap(spot: Spot, gap: Pipe? = none) {
 
 pub fn cancel() {
   @held = none
+  @tapped = none
   sketch.abandon_stroke()
 }
 
