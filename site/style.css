@@ -7,9 +7,7 @@
   color-scheme: dark;
   --font-heading: "Iowan Old Style", "Palatino Linotype", Palatino, Georgia, serif;
   --radius: 8px;
-  --background: #0e1822;
-  --card: #16232e;
-  --popover: #1a2935;
+  --panel: #16232e;
   --ink: #0a1118;
   --line: #2c3f4e;
   --cream: #f3e3c3;
@@ -33,5 +31,11 @@ body {
   padding: 0.85rem 1rem;
   border: 1px solid var(--line);
   border-radius: 12px;
-  background: var(--card);
+  background: var(--panel);
 }
+
+dialog { background: var(--panel) }
+
+/* The question about a cut stays clear of the mark that it's asking about. */
+dialog.confirm { margin-block: auto 1rem }
+dialog.confirm::backdrop { background: #00000030 }

@@ -43,7 +43,7 @@ test "a miss is final, even after a reload, until the job is started again" {
 test "a cut can be called off, and isn't wasted on a window" {
   tab = open_house(1)
   aim_saw(tab, 3, 2)
-  expect tab.has_text(css("dialog"), "dot 4 from the left, in row 3")
+  expect tab.has_text(css("dialog"), "column 4, row 3")
   tab.click("Keep listening")
   tab.click("Draw")
   aim_saw(tab, 1, 1)
@@ -74,7 +74,7 @@ test "a finger's tap only asks about the cut, and a stray Enter doesn't make it"
   tab.click("Cut")
   tab.finger_down(css("#board"), 600.0, 420.0)
   tab.finger_up()
-  expect tab.has_text(css("dialog"), "dot 10 from the left, in row 6")
+  expect tab.has_text(css("dialog"), "column 10, row 6")
   tab.press("enter")
   expect tab.count(css(".hole")) == 0
 }

@@ -39,8 +39,6 @@ const complaints = [
 
 type Lesson { name: Text, story: Text, plan: Text }
 
-pub const lesson_count = lessons.size
-
 const lessons = [
   Lesson {
     name: "Wren Cottage",

@@ -87,7 +87,7 @@ fn likely_cause(house: House, drawing: Layout, knock: Knock, mismatch: Mismatch)
   }
 
   if drawn.has(:cap) {
-    return "Your pipe stops {there}, so it answers like a cap. Try carrying it on, or branching it."
+    return "Your pipe stops {there}, so it answers like a cap. If it isn't one, carry it on or branch it."
   }
 
   if drawn.has(:shut_valve) {

@@ -21,7 +21,7 @@ pub action cut_at(spot: Spot) {
   @aim = spot
   is_sure = await dialog.confirm(
     "Cut the wall here?",
-    detail: "That's dot {spot.column + 1} from the left, in row {spot.row + 1}. You only get one cut, and it has to be right on the cap.",
+    detail: "That's column {spot.column + 1}, row {spot.row + 1}. You only get one cut, and it has to be right on the cap.",
     accept: "Make the cut",
     decline: "Keep listening",
     is_destructive: true,

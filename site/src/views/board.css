@@ -11,3 +11,11 @@ svg:focus-visible .cursor { display: inline }
 .aim { stroke: var(--brass); stroke-width: 8; stroke-linecap: round }
 .hint { stroke: var(--copper); stroke-width: 20; stroke-linecap: round; opacity: 0.5 }
 .old-chalk { stroke: var(--chalk); stroke-width: 3; stroke-linecap: round; stroke-dasharray: 3 7 }
+
+.beckon { fill: none; stroke: var(--copper); stroke-width: 2.5; animation: beckon 1.8s ease-out infinite }
+
+@keyframes beckon { to { scale: 1.8; opacity: 0 } }
+
+@media (prefers-reduced-motion: reduce) {
+  .beckon { animation: none }
+}

@@ -24,6 +24,7 @@ pub view Board() {
     on.pointerdown={gestures.press(event)}
     on.pointermove={gestures.move(event)}
     on.pointerup={gestures.release(event)}
+    // allow(a11y): Enter taps too, by way of on.keydown.
     on.click={gestures.click()}
     on.pointercancel={gestures.cancel()}
     on.keydown={gestures.press_key(event)}
@@ -65,6 +66,11 @@ pub view Board() {
 }
 
 view Guesswork() {
+  if listening.end is none {
+    for end in game.wall.ends key end {
+      <g transform={move_to(end)}><circle class="beckon" r="24"/></g>
+    }
+  }
   for i, run in game.hinted_runs key i { <path class="hint" d={path_of(pipes_along(run.spots))}/> }
   <Chalk wall={game.wall} drawing={sketch.drawing}/>
   if listening.finding is some(:crooked(run)) {

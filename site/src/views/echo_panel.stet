@@ -68,7 +68,7 @@ view Reading() {
     <strong>"Knock on {knock_name(game.wall, knock)}. "</strong>
     "Point at an echo to inspect it."
   } else {
-    <strong>"Echoes are played fifty times slower. "</strong>
+    <strong>"Echoes are played about fifty times slower. "</strong>
     "The wall's are traced in copper, and your drawing's in blue."
   }
 }
