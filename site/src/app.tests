@@ -1,5 +1,5 @@
 import test_tabs { css, open_tab }
-import ./helpers { SilentSpeaker, chalked_lengths, draw, open_house }
+import ./helpers { SilentSpeaker, chalked_lengths, drag, draw, hear, open_house }
 import ./state/speaker { Speaker }
 
 with test_tabs, Speaker = SilentSpeaker {}
@@ -34,4 +34,40 @@ test "the house, the trace and the advice fit a laptop together, and the page fi
 
   tab.resize(360, 740)
   expect not tab.overflows_horizontally(css("html"))
+}
+
+test "a wall that's scribbled all over can still be compared" {
+  set_time_limit(120s)
+  tab = open_house(8)
+  hear(tab, "Knock on A")
+  for row in 0..6 { drag(tab, [(0.0, F64(row)), (10.0, F64(row))]) }
+  for column in 0..11 { drag(tab, [(F64(column), 0.0), (F64(column), 5.0)]) }
+  hear(tab, "Hear your drawing")
+  expect tab.count(css(".chalk .tee")) > 20
+  expect tab.has_text(css("#advice"), "The first difference is at beat")
+}
+
+test "the hardest lesson can be played to three stars" {
+  set_time_limit(120s)
+  tab = open_house(6)
+  hear(tab, "Knock on D")
+  drag(tab, [(0.0, 0.0), (0.0, 3.0), (5.0, 3.0), (5.0, 2.0), (9.0, 2.0), (9.0, 5.0)])
+  drag(tab, [(2.0, 3.0), (2.0, 5.0), (3.0, 5.0)])
+  drag(tab, [(8.0, 2.0), (8.0, 3.0), (6.0, 3.0)])
+  drag(tab, [(5.0, 2.0), (2.0, 2.0)])
+  expect tab.is_visible("Every echo matches")
+  tab.click("Cut")
+  drag(tab, [(2.0, 2.0)])
+  tab.click("Make the cut")
+  expect tab.count(css(".earned")) == 3
+}
+
+test "saved work that can't be read gives a fresh start" {
+  tab = open_house(1000)
+  expect tab.texts(css(".story h2")) == ["Wren Cottage 1 Solder Street"]
+}
+
+test "clicking at random breaks nothing" {
+  set_time_limit(120s)
+  open_house(each(1, 6)).run_random_steps(60)
 }

@@ -5,9 +5,13 @@ import ./grid { Heading, Spot, all_spots }
 import ./layout { Layout, Pipe, pipes_along }
 import ./runs { connected_runs, crooked_run, is_capped }
 
-test "the first hundred houses and the last are fair" {
-  for number in 1..=100 { expect is_fair(call_out(number).house) }
-  expect is_fair(call_out(last_house).house)
+test "every house on the street is fair, and has just one cap" {
+  set_time_limit(120s)
+  for number in 1..=last_house {
+    house = call_out(number).house
+    expect is_fair(house)
+    expect all_spots().filter(spot => is_capped(house.wall, house.plumbing, spot)) == [house.cap]
+  }
 }
 
 fn echo_count(house: House, shut: [Spot]) -> Int {
