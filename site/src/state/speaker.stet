@@ -23,6 +23,7 @@ var playing: AudioBufferSourceNode? = none
 fn start_playing(trace: Trace) {
   if @audio is none and window.supports("AudioContext") { @audio = AudioContext() }
   context = @audio else return
+  if context.state != :running { wake(context) }
 
   samples = samples_of(trace)
   buffer = AudioBuffer(length: samples.size, sample_rate: sample_rate)
@@ -37,4 +38,12 @@ fn start_playing(trace: Trace) {
 
 fn stop_playing() {
   if @playing.take() is some(source) { source.stop() }
+}
+
+// A phone suspends the sound for a call, or when its screen locks.
+action wake(context: AudioContext) {
+  restart if running
+
+  // If the browser refuses, the trace still shows the knock, and the next one asks again.
+  await context.resume() catch _ { return }
 }
