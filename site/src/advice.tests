@@ -56,3 +56,21 @@ test "a drawing that's right only as far as a shut valve is sent to another knoc
   expect says(tab, "stronger than the wall's. Your pipe stops 6 m from A")
   expect tab.count(css(".marker")) == 2
 }
+
+test "an open end that's reached too soon is named" {
+  tab = open_house(5)
+  hear(tab, "Knock on B")
+  draw(tab, 9, 5, "luuuu")
+  expect says(tab, "stronger than the wall's. You reach an open end 5 m from B")
+}
+
+test "nothing behind a shut valve is ringed" {
+  tab = open_house(4)
+  draw(tab, 0, 3, "rrrrrrr")
+  hear(tab, "Knock on A")
+  for rings in [1, 0] {
+    for _ in 0..7 { tab.press_in(css("#trace"), "right") }
+    expect tab.count(css(".marker")) == rings
+    hear(tab, "Shut valve 1")
+  }
+}

@@ -78,4 +78,7 @@ test "a knock is seen only in the drawing, until the wall is cut" {
   wait(510ms)
   expect tab.count(css(".pulse")) == 3
   expect tab.attribute(css(".pulse.dip"), "transform") == "matrix(-1 0 0 -1 300 240)"
+
+  tab.click("Hear your drawing")
+  expect tab.attribute(css(".pulse"), "transform") == "matrix(0 1 -1 0 120 240)"
 }

@@ -14,6 +14,7 @@ import ./pulses { Pulses }
 import ./scenery { Scenery }
 
 pub view Board() {
+  // allow(a11y): Enter taps too, by way of on.keydown.
   <svg
     id="board"
     class.sawing={sketch.tool == :saw and not game.is_cut}
@@ -24,7 +25,6 @@ pub view Board() {
     on.pointerdown={gestures.press(event)}
     on.pointermove={gestures.move(event)}
     on.pointerup={gestures.release(event)}
-    // allow(a11y): Enter taps too, by way of on.keydown.
     on.click={gestures.click()}
     on.pointercancel={gestures.cancel()}
     on.keydown={gestures.press_key(event)}
