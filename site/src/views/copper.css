@@ -19,7 +19,7 @@
   animation: spray 0.5s linear 5;
 }
 
-.spray.water { stroke: #62bfff; animation-iteration-count: 10 }
+.spray.water { stroke: #62bfff; opacity: 1; animation-iteration-count: 10 }
 
 @keyframes uncover { from { opacity: 0 } }
 @keyframes spray { from { opacity: 1; stroke-dashoffset: 36 } to { opacity: 1 } }
