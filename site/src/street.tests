@@ -35,3 +35,26 @@ test "the street ends" {
   tab.click("Houses")
   expect tab.texts(css(".door b")) == ["997", "998", "999"] and tab.is_disabled("Farther along")
 }
+
+// The page builds its houses in JavaScript, where the rules' own tests don't run.
+test "work that an earlier visit saved still fits a built house" {
+  tab = open_house(7)
+  tab.store(
+    :local,
+    "knock-on-the-pipes",
+    """
+      \{"last_visited": 7, "jobs": [[7, \{"hints": 1, "cut": null, "drawing": [
+        \{"from": \{"column": 1, "row": 2}, "to": \{"column": 1, "row": 3}},
+        \{"from": \{"column": 1, "row": 1}, "to": \{"column": 1, "row": 2}}
+      ]}]]}
+      """,
+  )
+  tab.reload()
+  expect chalked_lengths(tab) == ["2"] and tab.count(css(".hint")) == 1
+
+  draw(tab, 1, 1, "rrrdr")
+  draw(tab, 4, 1, "rurrrd")
+  draw(tab, 5, 0, "ll")
+  cut(tab, 3, 0)
+  expect tab.texts(css(".earned")) == ["Found the cap", "Matched every echo"]
+}

@@ -1,3 +1,5 @@
+import ./grid { Heading }
+import ./layout { pipe_between }
 import ./street { call_out }
 
 const bakery = call_out(2).house
@@ -22,4 +24,10 @@ expect hint_runs(bakery).map(run => run.meters()) == [3, 5]
 test "a job is read back as it was saved" {
   job = after([:draw(bakery.plumbing), :take_hint, :cut(Spot(4, 5))])
   expect json.try_decode<Job>(json.encode(job)) == job
+}
+
+test "a saved drawing can't have four pipes at a junction" {
+  pipes = Heading.all.filter_map(heading => pipe_between(Spot(1, 1), try Spot(1, 1).next(heading)))
+  expect json.try_decode<Layout>(json.encode(pipes[..3])) is not none
+  expect json.try_decode<Layout>(json.encode(pipes)) is none
 }

@@ -1,7 +1,10 @@
+import codec
+import sha256
 import ./comparison { telling_knock }
 import ./echoes { trace_of }
 import ./fairness { is_fair, runs_of_length }
 import ./grid { Heading, Spot, all_spots }
+import ./job { hint_runs }
 import ./layout { Layout, Pipe, pipes_along }
 import ./runs { connected_runs, crooked_run, is_capped }
 
@@ -14,7 +17,43 @@ test "every house on the street is fair, and has just one cap" {
   }
 }
 
-// Saved work knows a house only by its number.
+fn spelled(spots: [Spot]) -> Text { spots.map(spot => "{spot.column},{spot.row}").join(" ") }
+
+// Everything that saved work relies on. A job saves only how many hints were taken, so their order
+// matters, though the order of the pipes doesn't.
+fn survey(house: House) -> Text {
+  [
+    spelled(house.wall.ends),
+    spelled(house.wall.valves),
+    spelled(all_spots().filter(spot => house.wall.obstacle_at(spot) is not none)),
+    spelled([house.cap]),
+    house.plumbing.pipes.map(pipe => spelled([pipe.from, pipe.to])).sorted().join(";"),
+    hint_runs(house).map(run => spelled(run.spots)).join(";"),
+  ].join("/")
+}
+
+fn fingerprint(first: HouseNumber, last: HouseNumber) -> Text {
+  var surveys = ""
+  for number in first..=last { surveys.add("{survey(call_out(number).house)}\n") }
+  codec.hex(sha256.sha256(surveys)[..8])
+}
+
+// Saved work knows a house only by its number. If one of these fails, pipes have moved under
+// people's drawings, so undo that change, and don't just write down the new fingerprint.
+test fingerprint {
+  1, 6     => "12ed182bcaf8b1b7"
+  7, 99    => "ba8eaf333ff3c8e2"
+  100, 199 => "e566c91480ac2488"
+  200, 299 => "355f9152f01e97c8"
+  300, 399 => "5e96a8a37cdea76a"
+  400, 499 => "0199b448733b4728"
+  500, 599 => "c12387b7d39cb473"
+  600, 699 => "3fcd5169cf38868d"
+  700, 799 => "f85af13a24012b71"
+  800, 899 => "633840fd4dc33236"
+  900, 999 => "b2040d8803a5c37b"
+}
+
 test "the built houses stay as they were" {
   expect call_out(7).house.cap == Spot(3, 0)
   expect call_out(8).house.cap == Spot(1, 0)
