@@ -20,6 +20,17 @@ test "a plan is read" {
   expect house.wall.name_of(Spot(4, 0)) == "B" and house.wall.name_of(Spot(3, 0)) == "1"
 }
 
+fn covered_by(feature: Feature) -> List<Spot> {
+  all_spots().filter(spot => Obstacle { feature, corner: Spot(4, 2) }.covers(spot))
+}
+
+test covered_by {
+  :porthole  => [Spot(4, 2)]
+  :window    => [Spot(4, 2), Spot(5, 2)]
+  :door      => [Spot(4, 2), Spot(4, 3)]
+  :fireplace => [Spot(4, 2), Spot(5, 2), Spot(4, 3), Spot(5, 3)]
+}
+
 fn refusals(spots: [Spot]) -> List<Refusal> {
   house = House.from_plan(plan)
   var layout = copy house.plumbing

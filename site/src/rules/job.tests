@@ -31,3 +31,8 @@ test "a saved drawing can't have four pipes at a junction" {
   expect json.try_decode<Layout>(json.encode(pipes[..3])) is not none
   expect json.try_decode<Layout>(json.encode(pipes)) is none
 }
+
+test "a pipe that was saved twice is read once" {
+  pipe = bakery.plumbing.pipes[0]
+  expect json.try_decode<Layout>(json.encode([pipe, pipe]))?.pipes == some([pipe])
+}

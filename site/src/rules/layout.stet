@@ -13,6 +13,7 @@ fn leads_to(from: Spot, to: Spot) -> Bool {
 
 pub fn pipe_between(a: Spot, b: Spot) -> Pipe? {
   claim (result is not none) == (a.distance_to(b) == 1)
+  claim if result is some(pipe) { pipe.touches(a) and pipe.touches(b) }
 
   if leads_to(a, b) { return Pipe { from: a, to: b } }
   if leads_to(b, a) { return Pipe { from: b, to: a } }
@@ -34,6 +35,10 @@ pub fn pipes_along(path: [Spot]) -> List<Pipe> {
 pub type Layout { pub readonly pipes: List<Pipe> }
   // The largest junction is a tee.
   claim every spot: Spot { @pipes.count(pipe => pipe.touches(spot)) <= 3 }
+  // No pipe is listed twice, which would count it twice at a junction.
+  claim every later in 0..@pipes.size {
+    every earlier in 0..later { @pipes[earlier] != @pipes[later] }
+  }
 
 // A layout is saved as its pipes, which are laid again one at a time when it's read.
 pub Layout is StandIn {
@@ -62,6 +67,9 @@ pub fn Layout.pipe_count_at(self, spot: Spot) -> Int { @pipes.count(pipe => pipe
 // Returns whether the layout now has the pipe. It refuses one that would be a junction's fourth.
 pub fn Layout.add(edit self, pipe: Pipe) -> Bool {
   claim result == @pipes.has(pipe)
+  claim result
+    == ((old @pipes).has(pipe)
+      or (old @pipe_count_at(pipe.from) < 3 and old @pipe_count_at(pipe.to) < 3))
   claim every other: Pipe {
     other == pipe or @pipes.has(other) == (old @pipes).has(other)
   }

@@ -1,6 +1,6 @@
 // One drag of the chalk or the cloth across the wall.
 import ./grid { Heading, Spot }
-import ./layout { Layout, pipes_along }
+import ./layout { Layout, Pipe, pipes_along }
 import ./wall { Refusal, Wall }
 
 pub type Stroke { path: List<Spot>, is_erasing: Bool } where path.size >= 1
@@ -33,6 +33,17 @@ fn heading_toward(from: Spot, to: Spot) -> Heading {
 pub data Redrawn { drawing: Layout, refusal: Refusal? = none }
 
 pub fn Stroke.applied_to(self, drawing: Layout, wall: Wall) -> Redrawn {
+  claim if wall.allows(drawing) { wall.allows(result.drawing) }
+
+  // Chalk never takes a pipe away, and the cloth never adds one.
+  claim every pipe: Pipe {
+    if @is_erasing {
+      drawing.pipes.has(pipe) or not result.drawing.pipes.has(pipe)
+    } else {
+      result.drawing.pipes.has(pipe) or not drawing.pipes.has(pipe)
+    }
+  }
+
   var redrawn = Redrawn { drawing }
   for pipe in pipes_along(@path) {
     if @is_erasing {

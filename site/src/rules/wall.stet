@@ -47,14 +47,52 @@ pub fn Wall.name_of(self, fixture: Spot) -> Text {
 
 // The same valves give the same knock, whatever order they were shut in.
 pub fn Wall.knock(self, end: Spot, shut: [Spot]) -> Knock {
+  claim result.at == end and result.open_ends == @ends
+  claim every spot: Spot {
+    result.shut_valves.has(spot) == (@valves.has(spot) and shut.has(spot))
+  }
+
   Knock { at: end, open_ends: @ends, shut_valves: @valves.filter(valve => shut.has(valve)) }
 }
 
 // Returns a knock on each end with each setting of the valves.
 pub fn Wall.all_knocks(self) -> List<Knock> {
+  claim every end in @ends {
+    every shut: List<Spot> { result.has(@knock(end, shut)) }
+  }
+
+  // It has none that the player couldn't make.
+  claim every knock in result {
+    @ends.has(knock.at) and any shut: List<Spot> { knock == @knock(knock.at, shut) }
+  }
+
   var settings: List<List<Spot>> = [[]]
-  for valve in @valves { settings += settings.map(shut => shut + [valve]) }
-  settings.flat_map(shut => @ends.map(end => @knock(end, shut)))
+  for done, valve in @valves {
+    invariant every shut: List<Spot> { settings.has(@valves[..done].filter(it => shut.has(it))) }
+
+    settings += settings.map(shut => shut + [valve])
+  }
+
+  var knocks = List<Knock>()
+  for done, shut in settings {
+    invariant every setting in settings[..done] {
+      every end in @ends { knocks.has(@knock(end, setting)) }
+    }
+
+    knocks += @ends.map(end => @knock(end, shut))
+  }
+
+  prove every end in @ends {
+    every shut: List<Spot> { knocks.has(@knock(end, shut)) }
+  } by {
+    spec setting = @valves.filter(it => shut.has(it))
+    prove settings.has(setting)
+    prove @knock(end, setting) == @knock(end, shut)
+    prove @ends.map(other => @knock(other, setting)).has(@knock(end, setting))
+    prove knocks.has(@knock(end, setting))
+  }
+
+  knocks
 }
 
 pub type Refusal = blocked(Feature) | end_is_full | valve_is_full | tee_is_full
@@ -63,6 +101,15 @@ pub type Refusal = blocked(Feature) | end_is_full | valve_is_full | tee_is_full
 pub fn Wall.lay(self, edit layout: Layout, pipe: Pipe) -> Refusal? {
   claim if result is none { layout.pipes.has(pipe) } else { identical(layout, old layout) }
   claim if @allows(old layout) { @allows(layout) }
+  claim every other: Pipe {
+    other == pipe or layout.pipes.has(other) == (old layout).pipes.has(other)
+  }
+
+  // It's refused only if it would break one of those rules.
+  claim (result is none)
+    == ((old layout).pipes.has(pipe) or every spot in [pipe.from, pipe.to] {
+      @can_hold(spot, (old layout).pipe_count_at(spot) + 1)
+    })
 
   if layout.pipes.has(pipe) { return none }
   if @refusal_at(layout, pipe.from) is some(refusal) { return refusal }
@@ -77,12 +124,14 @@ fn Wall.refusal_at(self, layout: Layout, spot: Spot) -> Refusal? {
   none
 }
 
-// No pipe touches an obstacle, an end has at most one, and a valve has at most two.
-spec fn Wall.allows(self, layout: Layout) -> Bool {
-  every spot: Spot {
-    pipes = layout.pipe_count_at(spot)
-    (pipes == 0 or @obstacle_at(spot) is none)
-      and (pipes <= 1 or not @ends.has(spot))
-      and (pipes <= 2 or not @valves.has(spot))
-  }
+// No pipe touches an obstacle, an end has at most one, a valve at most two, and a tee three.
+pub spec fn Wall.can_hold(self, spot: Spot, pipes: Int) -> Bool {
+  (pipes == 0 or every obstacle in @obstacles { not obstacle.covers(spot) })
+    and (pipes <= 1 or not @ends.has(spot))
+    and (pipes <= 2 or not @valves.has(spot))
+    and pipes <= 3
+}
+
+pub spec fn Wall.allows(self, layout: Layout) -> Bool {
+  every spot: Spot { @can_hold(spot, layout.pipe_count_at(spot)) }
 }
