@@ -4,7 +4,9 @@
 // beat n is counted in units of 1 / 3^n of the knock. That keeps it whole, and nothing is rounded.
 import ./fittings { Knock, fitting_at }
 import ./grid { Spot }
-import ./layout { Layout }
+import ./layout { Layout, Pipe }
+
+part echo_proofs
 
 pub const last_beat = 32
 
@@ -42,6 +44,13 @@ fn legs_of(layout: Layout) -> List<Leg> {
 
 // Returns the thirds of a pulse on one leg that go on along another.
 fn share(layout: Layout, knock: Knock, before: Leg, after: Leg) -> Int {
+  claim result
+    == if before.to == after.from {
+      thirds(layout, knock, after.from, before.from == after.to)
+    } else {
+      0
+    }
+
   // Nothing gets through a shut valve.
   claim if knock.shut_valves.has(before.to) and after.to != before.from { result == 0 }
 
@@ -73,6 +82,8 @@ pub fn trace_of(layout: Layout, knock: Knock) -> Trace {
     invariant are_pulses_at(pulses, layout, knock, now) and strengths.size == now
     invariant every beat in 0..now { strengths[beat] == echo(layout, knock, beat) }
 
+    proof arrivals_are_echo(pulses, layout, knock, now)
+    proof pulses_go_on(pulses, layout, knock, now)
     strengths.push(pulses.sum(pulse => if pulse.leg.to == knock.at { pulse.strength } else { 0 }))
     pulses = next_pulses(layout, knock, pulses)
   }
@@ -91,6 +102,29 @@ pub fn pulses_by_beat(layout: Layout, knock: Knock) -> List<List<Pulse>> {
   beats
 }
 
+// The rest of this file says what a trace should be, from README.md's rules and a layout's pipes
+// alone. It calls none of the code above, nor fittings.stet, so that a slip there can't change
+// both.
+
+// The thirds of a pulse that leave a spot by one pipe, which may be the one that it came in by.
+spec fn thirds(layout: Layout, knock: Knock, spot: Spot, turns_back: Bool) -> Int {
+  pipes = layout.pipes.count(pipe => meets(pipe, spot))
+  if spot == knock.at { return 0 }
+  if knock.open_ends.has(spot) {
+    return if turns_back { -3 } else { 0 }
+  }
+
+  if knock.shut_valves.has(spot) or pipes <= 1 {
+    return if turns_back { 3 } else { 0 }
+  }
+
+  if pipes == 2 {
+    return if turns_back { 0 } else { 3 }
+  }
+
+  if turns_back { -1 } else { 2 }
+}
+
 // What's left of the knock, added up over every path of this many meters that ends with this leg.
 spec fn carried(layout: Layout, knock: Knock, leg: Leg, meters: Int) -> Int {
   if meters <= 0 { return 0 }
@@ -98,52 +132,51 @@ spec fn carried(layout: Layout, knock: Knock, leg: Leg, meters: Int) -> Int {
     return if leg.from == knock.at { 3 } else { 0 }
   }
 
-  legs_of(layout)
-    .sum(before => share(layout, knock, before, leg) * carried(layout, knock, before, meters - 1))
+  layout.pipes.sum(pipe => if meets(pipe, leg.from) {
+    before = toward(leg.from, pipe)
+    thirds(layout, knock, leg.from, before.from == leg.to)
+      * carried(layout, knock, before, meters - 1)
+  } else {
+    0
+  })
 }
 
 // The same, over every path of this many meters that comes back to the knocked end.
-spec fn echo(layout: Layout, knock: Knock, meters: Int) -> Int {
-  legs_of(layout)
-    .sum(leg => if leg.to == knock.at { carried(layout, knock, leg, meters) } else { 0 })
+pub spec fn echo(layout: Layout, knock: Knock, meters: Int) -> Int {
+  layout.pipes.sum(pipe => if meets(pipe, knock.at) {
+    carried(layout, knock, toward(knock.at, pipe), meters)
+  } else {
+    0
+  })
 }
 
-spec fn are_pulses_at(pulses: [Pulse], layout: Layout, knock: Knock, beat: Int) -> Bool {
-  pulses.map(pulse => pulse.leg) == legs_of(layout)
-    and every pulse in pulses { pulse.strength == carried(layout, knock, pulse.leg, beat) }
+spec fn meets(pipe: Pipe, spot: Spot) -> Bool { pipe.from == spot or pipe.to == spot }
+
+spec fn toward(spot: Spot, pipe: Pipe) -> Leg {
+  Leg { from: if pipe.from == spot { pipe.to } else { pipe.from }, to: spot }
 }
 
 // Whether some path along the pipes starts at `start`, is exactly this long, and ends with this
 // leg.
 spec fn has_path(layout: Layout, start: Spot, leg: Leg, meters: Int) -> Bool {
   if meters <= 1 { return meters == 1 and leg.from == start }
-  any before in legs_of(layout) {
-    before.to == leg.from and has_path(layout, start, before, meters - 1)
-  }
-}
-
-proof fn pulse_has_path(layout: Layout, knock: Knock, leg: Leg, meters: Int) {
-  claim carried(layout, knock, leg, meters) == 0 or has_path(layout, knock.at, leg, meters)
-
-  if meters > 1 {
-    prove every before in legs_of(layout) {
-      carried(layout, knock, before, meters - 1) == 0
-        or has_path(layout, knock.at, before, meters - 1)
-    } by {
-      pulse_has_path(layout, knock, before, meters - 1)
-    }
+  any pipe in layout.pipes {
+    meets(pipe, leg.from) and has_path(layout, start, toward(leg.from, pipe), meters - 1)
   }
 }
 
 // No echo is early or late: one that's heard at beat n has a round trip of exactly n meters.
 pub proof fn echo_is_on_time(layout: Layout, knock: Knock, beat: Beat) {
   claim if echo(layout, knock, beat) != 0 {
-    any leg in legs_of(layout) { leg.to == knock.at and has_path(layout, knock.at, leg, beat) }
+    any pipe in layout.pipes {
+      meets(pipe, knock.at) and has_path(layout, knock.at, toward(knock.at, pipe), beat)
+    }
   }
 
-  prove every leg in legs_of(layout) {
-    carried(layout, knock, leg, beat) == 0 or has_path(layout, knock.at, leg, beat)
+  prove every pipe in layout.pipes {
+    carried(layout, knock, toward(knock.at, pipe), beat) == 0
+      or has_path(layout, knock.at, toward(knock.at, pipe), beat)
   } by {
-    pulse_has_path(layout, knock, leg, beat)
+    pulse_has_path(layout, knock, toward(knock.at, pipe), beat)
   }
 }
