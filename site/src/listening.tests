@@ -82,3 +82,24 @@ test "a knock is seen only in the drawing, until the wall is cut" {
   tab.click("Hear your drawing")
   expect tab.attribute(css(".pulse"), "transform") == "matrix(0 1 -1 0 120 240)"
 }
+
+test "each echo is written on the trace just as its pulse reaches the knocked end" {
+  tab = open_house(2)
+  cut(tab, 4, 5)
+  tab.set_frame_rate(50)
+  tab.click("Knock on A")
+
+  // This is a pulse on the last meter back to A. It moves by under 9 of that meter's 60 in a frame.
+  homing = css(`.pulse[transform="matrix(-1 0 0 -1 180 240)"]`)
+  var written = 0, was_about_to_arrive = false
+  while tab.count(css(".playhead")) == 1 {
+    wait(20ms)
+    now_written = spikes(tab, "wall").size
+    expect (now_written > written) == (was_about_to_arrive and tab.count(homing) == 0)
+    written = now_written
+    was_about_to_arrive =
+      tab.count(homing) == 1 and (tab.attribute(homing, "cx")?.to_float() else 0.0) > 51.0
+  }
+
+  expect written > 5
+}

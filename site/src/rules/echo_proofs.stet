@@ -48,6 +48,13 @@ proof fn pulses_go_on(pulses: [Pulse], layout: Layout, knock: Knock, beat: Int) 
   }
 }
 
+proof fn audible_pulses_show_beat(pulses: [Pulse], layout: Layout, knock: Knock, beat: Int) {
+  require are_pulses_at(pulses, layout, knock, beat)
+  claim shows_beat(pulses.filter(pulse => pulse.strength != 0), layout, knock, beat)
+
+  arrivals_are_echo(pulses, layout, knock, beat)
+}
+
 proof fn pulse_has_path(layout: Layout, knock: Knock, leg: Leg, meters: Int) {
   claim carried(layout, knock, leg, meters) == 0 or has_path(layout, knock.at, leg, meters)
 

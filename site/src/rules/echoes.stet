@@ -93,8 +93,16 @@ pub fn trace_of(layout: Layout, knock: Knock) -> Trace {
 
 // Returns the pulses that set out at each beat, starting with the knock itself.
 pub fn pulses_by_beat(layout: Layout, knock: Knock) -> List<List<Pulse>> {
+  claim result.size == last_beat
+  claim every beat, shown in result { shows_beat(shown, layout, knock, beat + 1) }
+
   var beats = List<List<Pulse>>(), pulses = first_pulses(layout, knock)
-  for _ in 0..last_beat {
+  for now in 0..last_beat {
+    invariant are_pulses_at(pulses, layout, knock, now + 1) and beats.size == now
+    invariant every beat, shown in beats { shows_beat(shown, layout, knock, beat + 1) }
+
+    proof audible_pulses_show_beat(pulses, layout, knock, now + 1)
+    proof pulses_go_on(pulses, layout, knock, now + 1)
     beats.push(pulses.filter(pulse => pulse.strength != 0))
     pulses = next_pulses(layout, knock, pulses)
   }
@@ -148,6 +156,27 @@ pub spec fn echo(layout: Layout, knock: Knock, meters: Int) -> Int {
   } else {
     0
   })
+}
+
+// Whether these are just the pulses that have gone this many meters. Those that reach the knocked
+// end add up to that beat of the trace.
+spec fn shows_beat(shown: [Pulse], layout: Layout, knock: Knock, meters: Int) -> Bool {
+  are_real = every pulse in shown {
+    pulse.strength != 0
+      and pulse.strength == carried(layout, knock, pulse.leg, meters)
+      and any pipe in layout.pipes {
+        meets(pipe, pulse.leg.to) and pulse.leg == toward(pulse.leg.to, pipe)
+      }
+  }
+
+  are_all_there = every pipe in layout.pipes {
+    every leg in [toward(pipe.from, pipe), toward(pipe.to, pipe)] {
+      carried(layout, knock, leg, meters) == 0 or any pulse in shown { pulse.leg == leg }
+    }
+  }
+
+  arriving = shown.sum(pulse => if pulse.leg.to == knock.at { pulse.strength } else { 0 })
+  are_real and are_all_there and arriving == echo(layout, knock, meters)
 }
 
 spec fn meets(pipe: Pipe, spot: Spot) -> Bool { pipe.from == spot or pipe.to == spot }
