@@ -1,5 +1,8 @@
-import ./grid { Heading }
+import random
+import ./grid { Heading, all_spots }
 import ./helpers { laid, path, walk }
+import ./street { call_out, last_house }
+import ./waves { modeled_strengths }
 
 // Returns each echo's beat, and its level in 81sts, up to beat 12.
 fn early_echoes(layout: Layout, knock: Knock) -> List<(Int, Int)> {
@@ -89,8 +92,35 @@ test "a trace is the sum of its paths, even with loops" (
   trace = trace_of(layout, knock)
   for beat in 0..=modeled_beats { expect (trace.level(beat) - heard[beat]).abs() < 1e-9 }
 
+  expect trace.strengths == modeled_strengths(layout.pipes, knock, 32)
+
   // With one pipe at the knocked end, as in a house, the echoes hold no more energy than the knock.
   // With n pipes, each carries the whole knock and their echoes add, which allows n² times as much.
   energy = trace.echo_beats().sum(beat => trace.level(beat) * trace.level(beat))
   expect energy < F64(layout.pipe_count_at(knock.at).pow(2)) + 1e-9
+}
+
+test "every knock in every house agrees with the wave model for all 32 beats" {
+  set_time_limit(120s)
+  for number in 1..=last_house {
+    house = call_out(number).house
+    for knock in house.wall.all_knocks() {
+      expect trace_of(house.plumbing, knock).strengths
+        == modeled_strengths(house.plumbing.pipes, knock, 32)
+    }
+  }
+}
+
+test "a wall that's full of pipes agrees with the wave model" (
+  seed: Int,
+  at: Spot,
+  open: Spot,
+  shut: Spot,
+) {
+  var pipes = all_spots().flat_map(spot => [Heading.right, :down].map(it => walk(spot, [it])))
+  var rng = random.new(seed)
+  rng.shuffle(edit pipes)
+  layout = laid(pipes)
+  knock = Knock { at, open_ends: [open], shut_valves: [shut] }
+  expect trace_of(layout, knock).strengths == modeled_strengths(layout.pipes, knock, 32)
 }
