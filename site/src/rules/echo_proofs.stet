@@ -67,3 +67,43 @@ proof fn pulse_has_path(layout: Layout, knock: Knock, leg: Leg, meters: Int) {
     }
   }
 }
+
+proof fn same_pipes_are_permutation(a: Layout, b: Layout) {
+  require a.has_same_pipes(b)
+  claim is_permutation(a.pipes, b.pipes)
+}
+
+// One pipe's part of what `carried` adds up.
+spec fn fed_by(layout: Layout, knock: Knock, leg: Leg, meters: Int, pipe: Pipe) -> Int {
+  if not meets(pipe, leg.from) { return 0 }
+  before = toward(leg.from, pipe)
+  thirds(layout, knock, leg.from, before.from == leg.to)
+    * carried(layout, knock, before, meters - 1)
+}
+
+proof fn same_pipes_carry_alike(a: Layout, b: Layout, knock: Knock, leg: Leg, meters: Int) {
+  require is_permutation(a.pipes, b.pipes)
+  claim carried(a, knock, leg, meters) == carried(b, knock, leg, meters)
+
+  if meters > 1 {
+    prove every pipe in a.pipes {
+      carried(a, knock, toward(leg.from, pipe), meters - 1)
+        == carried(b, knock, toward(leg.from, pipe), meters - 1)
+    } by {
+      same_pipes_carry_alike(a, b, knock, toward(leg.from, pipe), meters - 1)
+    }
+
+    prove every turns_back: Bool {
+      thirds(a, knock, leg.from, turns_back) == thirds(b, knock, leg.from, turns_back)
+    }
+
+    prove a.pipes.sum(pipe => fed_by(a, knock, leg, meters, pipe)) == carried(a, knock, leg, meters)
+    prove b.pipes.sum(pipe => fed_by(b, knock, leg, meters, pipe)) == carried(b, knock, leg, meters)
+    sum_same(
+      a.pipes,
+      pipe => fed_by(a, knock, leg, meters, pipe),
+      pipe => fed_by(b, knock, leg, meters, pipe),
+    )
+    permutation_sum(a.pipes, b.pipes, pipe => fed_by(b, knock, leg, meters, pipe))
+  }
+}

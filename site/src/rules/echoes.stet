@@ -209,3 +209,17 @@ pub proof fn echo_is_on_time(layout: Layout, knock: Knock, beat: Beat) {
     pulse_has_path(layout, knock, toward(knock.at, pipe), beat)
   }
 }
+
+// The order in which pipes were laid makes no difference to an echo.
+pub proof fn same_pipes_echo_alike(a: Layout, b: Layout, knock: Knock) {
+  require a.has_same_pipes(b)
+  claim every beat in 0..=last_beat { echo(a, knock, beat) == echo(b, knock, beat) } by {
+    same_pipes_are_permutation(a, b)
+    prove every pipe in a.pipes {
+      carried(a, knock, toward(knock.at, pipe), beat)
+        == carried(b, knock, toward(knock.at, pipe), beat)
+    } by {
+      same_pipes_carry_alike(a, b, knock, toward(knock.at, pipe), beat)
+    }
+  }
+}

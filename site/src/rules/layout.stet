@@ -101,3 +101,8 @@ pub fn Layout.distances_from(self, start: Spot, stopping_at: [Spot] = []) -> Map
 
   distances
 }
+
+// Whether two layouts have the same pipes, whatever order they were laid in.
+pub spec fn Layout.has_same_pipes(self, other: Layout) -> Bool {
+  every pipe: Pipe { @pipes.has(pipe) == other.pipes.has(pipe) }
+}

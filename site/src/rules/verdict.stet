@@ -1,5 +1,5 @@
 // What to tell the player about their drawing, after a knock.
-import ./comparison { Fault, Mismatch, compare, sounds_right, telling_knock }
+import ./comparison { Fault, Mismatch, compare, echoes_match, every_echo_matches, telling_knock }
 import ./fittings { Knock, fitting_at }
 import ./grid { Spot }
 import ./house { House }
@@ -14,8 +14,13 @@ pub fn verdict_on(house: House, drawing: Layout, knock: Knock) -> Verdict {
     result == :differs(first)
   }
 
-  claim if result is :matches | :crooked(_) {
-    every other in house.wall.all_knocks() { sounds_right(house, drawing, other) }
+  claim if result is :differs_elsewhere(other) { not echoes_match(house, drawing, other) }
+  claim (result is :matches | :crooked(_))
+    == (echoes_match(house, drawing, knock) and every_echo_matches(house, drawing))
+
+  // The right pipes are never said to sound wrong.
+  claim if drawing.has_same_pipes(house.plumbing) {
+    result is not :differs(_) | :differs_elsewhere(_)
   }
 
   if compare(house, drawing, knock).earliest_mismatch() is some(mismatch) {

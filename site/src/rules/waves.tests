@@ -1,6 +1,6 @@
 // A second model of the echoes, which shares no calculation with echoes.stet or fittings.stet. It
-// goes by the textbook: n pipes that meet have one pressure, which is 2 / n of all that arrives, and
-// each gets back that pressure less what it brought.
+// goes by the textbook: n pipes that meet have one pressure, which is 2 / n of all that arrives,
+// and each gets back that pressure less what it brought.
 import ./fittings { Knock }
 import ./grid { Spot, columns, rows }
 import ./layout { Pipe }
@@ -9,7 +9,8 @@ pub const spot_count = columns * rows
 
 pub fn index_of(spot: Spot) -> Int { spot.row * columns + spot.column }
 
-// The thirds that a pipe gets of all that arrives at its mouth, and of what it brought there itself.
+// The thirds that a pipe gets of all that arrives at its mouth, and of what it brought there
+// itself.
 type Mouth { spot: Int, of_all: Int, of_own: Int }
 
 fn mouth_at(spot: Spot, pipes_there: Int, knock: Knock) -> Mouth {
@@ -48,7 +49,10 @@ pub fn modeled_strengths(pipes: [Pipe], knock: Knock, until: Int) -> List<Int> {
     var arriving = [0; spot_count]
     for i, mouth in mouths { arriving[mouth.spot] += waves[i] }
     strengths.push(arriving[index_of(knock.at)])
-    for i, mouth in mouths { waves[i] = mouth.of_all * arriving[mouth.spot] + mouth.of_own * waves[i] }
+    for i, mouth in mouths {
+      waves[i] = mouth.of_all * arriving[mouth.spot] + mouth.of_own * waves[i]
+    }
+
     for i in 0..waves.size by 2 { waves.swap(i, i + 1) }
   }
 
