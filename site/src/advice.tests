@@ -1,5 +1,5 @@
 import test_tabs { BrowserTab, css, wait }
-import ./helpers { SilentSpeaker, draw, hear, open_house, spikes }
+import ./helpers { SilentSpeaker, cut, draw, hear, open_house, spikes }
 import ./state/speaker { Speaker }
 
 with test_tabs, Speaker = SilentSpeaker {}
@@ -73,4 +73,21 @@ test "nothing behind a shut valve is ringed" {
     expect tab.count(css(".marker")) == rings
     hear(tab, "Shut valve 1")
   }
+}
+
+test "the right drawing isn't passed while there's a loose pipe with caps of its own" {
+  tab = open_house(2)
+  hear(tab, "Knock on A")
+  draw(tab, 1, 2, "rrrrrrrr")
+  draw(tab, 4, 2, "ddd")
+  draw(tab, 7, 3, "dd")
+  expect tab.count(css(".chalk .cap")) == 3
+  expect title(tab) == "It sounds right, but some pipe is loose"
+  expect tab.attribute(css(".loose"), "d") == "M480 300L480 360M480 360L480 420"
+
+  tab.click("Erase")
+  draw(tab, 7, 3, "dd")
+  expect title(tab) == "Every echo matches" and tab.count(css(".loose")) == 0
+  cut(tab, 4, 5)
+  expect tab.count(css(".earned")) == 3
 }

@@ -41,7 +41,11 @@ pub fn Spot.line(self, heading: Heading, meters: Int) -> List<Spot>? {
 }
 
 pub fn all_spots() -> List<Spot> {
-  List.filled_by(columns * rows, index => Spot(index % columns, index / columns))
+  claim every spot: Spot { result.has(spot) }
+
+  spots = List.filled_by(columns * rows, index => Spot(index % columns, index / columns))
+  prove every spot: Spot { spots[spot.row * columns + spot.column] == spot }
+  spots
 }
 
 expect Spot(2, 3).line(:up, 2) == some([Spot(2, 3), Spot(2, 2), Spot(2, 1)])

@@ -1,10 +1,12 @@
 // The player's work on one house.
 import json { Json }
 import ./comparison { telling_knock }
+import ./fittings { Knock }
 import ./grid { Spot }
 import ./house { House }
 import ./layout { Layout }
-import ./runs { Run, connected_runs }
+import ./runs { Run, connected_runs, is_capped }
+import ./verdict { verdict_on }
 
 pub type Job { pub readonly drawing: Layout, pub readonly hints: Size, pub readonly cut: Spot? }
 pub Job is Json
@@ -58,6 +60,13 @@ pub fn Job.outcome(self, house: House) -> Outcome? {
     drawing_matches: telling_knock(house, @drawing) is none,
     is_unaided: @hints == 0,
   }
+}
+
+// "Every echo matches. Cut where you've drawn the cap" is advice that wins.
+pub proof fn cutting_as_advised_wins(house: House, job: Job, knock: Knock, spot: Spot) {
+  require verdict_on(house, job.drawing, knock) is :matches
+  require is_capped(house.wall, job.drawing, spot) and job.cut == spot
+  claim job.outcome(house) is some(Outcome { find: :cap, drawing_matches: true, .. })
 }
 
 pub fn Outcome.stars(self) -> Int {

@@ -27,6 +27,12 @@ pub fn is_capped(wall: Wall, layout: Layout, spot: Spot) -> Bool {
   layout.pipe_count_at(spot) == 1 and not wall.ends.has(spot)
 }
 
+pub fn caps_of(wall: Wall, layout: Layout) -> List<Spot> {
+  claim every spot: Spot { result.has(spot) == is_capped(wall, layout, spot) }
+
+  all_spots().filter(spot => is_capped(wall, layout, spot))
+}
+
 fn has_fitting(wall: Wall, layout: Layout, spot: Spot) -> Bool {
   layout.pipe_count_at(spot) != 2 or wall.has_fixture(spot)
 }
@@ -35,6 +41,12 @@ fn has_fitting(wall: Wall, layout: Layout, spot: Spot) -> Bool {
 // finished.
 pub fn connected_runs(wall: Wall, layout: Layout) -> List<Run> {
   runs_from(wall, layout, wall.ends)
+}
+
+// Returns the pipes that no knock can reach.
+pub fn loose_pipes(wall: Wall, layout: Layout) -> List<Pipe> {
+  connected = connected_runs(wall, layout).flat_map(run => pipes_along(run.spots))
+  layout.pipes.filter(pipe => not connected.has(pipe))
 }
 
 // This has the runs that lead to no exposed end too.

@@ -3,11 +3,17 @@ import ./comparison { Fault, Mismatch, compare, echoes_match, every_echo_matches
 import ./fittings { Knock, fitting_at }
 import ./grid { Spot }
 import ./house { House }
-import ./layout { Layout }
-import ./runs { Run, crooked_run }
+import ./layout { Layout, Pipe }
+import ./runs { Run, caps_of, crooked_run, is_capped, loose_pipes }
 import ./wording { knock_name }
 
-pub type Verdict = differs(Mismatch) | differs_elsewhere(Knock) | crooked(Run) | matches
+pub type Verdict =
+  | differs(Mismatch)
+  | differs_elsewhere(Knock)
+  | crooked(Run)
+  | loose(List<Pipe>)
+  | sounds_alike
+  | matches
 
 pub fn verdict_on(house: House, drawing: Layout, knock: Knock) -> Verdict {
   claim if compare(house, drawing, knock).earliest_mismatch() is some(first) {
@@ -15,7 +21,7 @@ pub fn verdict_on(house: House, drawing: Layout, knock: Knock) -> Verdict {
   }
 
   claim if result is :differs_elsewhere(other) { not echoes_match(house, drawing, other) }
-  claim (result is :matches | :crooked(_))
+  claim (result is :crooked(_) | :loose(_) | :sounds_alike | :matches)
     == (echoes_match(house, drawing, knock) and every_echo_matches(house, drawing))
 
   // The right pipes are never said to sound wrong.
@@ -23,13 +29,33 @@ pub fn verdict_on(house: House, drawing: Layout, knock: Knock) -> Verdict {
     result is not :differs(_) | :differs_elsewhere(_)
   }
 
+  // A match tells the player to cut at the drawn cap, so there's just one, and it's the real one.
+  claim if result is :matches { has_just_the_real_cap(house, drawing) }
+
+  // Nothing else keeps a drawing from being called a match.
+  claim if result is :crooked(run) { crooked_run(house.wall, drawing) == run }
+  claim if result is :loose(pipes) {
+    pipes == loose_pipes(house.wall, drawing) and not pipes.is_empty()
+  }
+
+  claim if result is :sounds_alike { not has_just_the_real_cap(house, drawing) }
+
   if compare(house, drawing, knock).earliest_mismatch() is some(mismatch) {
     return :differs(mismatch)
   }
 
   if telling_knock(house, drawing) is some(other) { return :differs_elsewhere(other) }
   if crooked_run(house.wall, drawing) is some(run) { return :crooked(run) }
-  :matches
+  loose = loose_pipes(house.wall, drawing)
+  if not loose.is_empty() { return :loose(loose) }
+
+  // Only an unfair house could fail this, so looking at the hidden cap gives nothing away.
+  caps = caps_of(house.wall, drawing)
+  if caps.has(house.cap) and caps.all(cap => cap == house.cap) { :matches } else { :sounds_alike }
+}
+
+spec fn has_just_the_real_cap(house: House, drawing: Layout) -> Bool {
+  every spot: Spot { is_capped(house.wall, drawing, spot) == (spot == house.cap) }
 }
 
 // Returns the spots of a layout from which an echo would first come back at this beat.
@@ -53,6 +79,14 @@ pub fn Verdict.advice(self, house: House, drawing: Layout, knock: Knock) -> Advi
     :crooked(_) => Advice {
       title: "It sounds right, but it bends too much",
       text: "The old plumber bent a pipe at most once between fittings, and his capped branch is straight. Look again at the run in pink.",
+    }
+    :loose(_) => Advice {
+      title: "It sounds right, but some pipe is loose",
+      text: "The real pipes are all in one piece. No knock reaches the pipe in pink, so rub it out.",
+    }
+    :sounds_alike => Advice {
+      title: "It sounds right, but so does another layout",
+      text: "The old plumber put the cap somewhere else. Look for another way to lay the pipes.",
     }
     :matches => Advice {
       title: "Every echo matches",

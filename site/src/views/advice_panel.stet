@@ -8,7 +8,7 @@ pub view AdvicePanel() {
   <section
     id="advice"
     class="panel"
-    class.wrong={listening.finding is some(:differs(_) | :crooked(_))}
+    class.wrong={listening.finding is some(:differs(_) | :crooked(_) | :loose(_) | :sounds_alike)}
     class.right={listening.finding is some(:matches)}
     role="status"
   >

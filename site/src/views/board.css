@@ -5,7 +5,7 @@ svg:focus-visible .cursor { display: inline }
 
 .marker { fill: none; stroke: white; stroke-width: 3; stroke-dasharray: 7 4 }
 .marker.wrong { stroke: var(--wrong) }
-.crooked { stroke: var(--wrong); stroke-width: 5; stroke-linecap: round }
+.crooked, .loose { stroke: var(--wrong); stroke-width: 5; stroke-linecap: round }
 
 .sawing :global(.dot) { fill: var(--brass); stroke: #f0c56550; stroke-width: 12 }
 .aim { stroke: var(--brass); stroke-width: 8; stroke-linecap: round }

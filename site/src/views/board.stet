@@ -76,6 +76,7 @@ view Guesswork() {
   if listening.finding is some(:crooked(run)) {
     <path class="crooked" d={path_of(pipes_along(run.spots))}/>
   }
+  if listening.finding is some(:loose(pipes)) { <path class="loose" d={path_of(pipes)}/> }
   <Markers/>
 }
 
