@@ -14,6 +14,9 @@ test "every house on the street is fair, and has just one cap" {
     house = call_out(number).house
     expect is_fair(house)
     expect all_spots().filter(spot => is_capped(house.wall, house.plumbing, spot)) == [house.cap]
+
+    // A tap on a fixture or an obstacle doesn't cut.
+    expect not house.wall.has_fixture(house.cap) and house.wall.obstacle_at(house.cap) is none
   }
 }
 
