@@ -1,5 +1,5 @@
 import test_tabs { css, wait }
-import ./helpers { SilentSpeaker, draw, open_house, spikes }
+import ./helpers { SilentSpeaker, draw, hear, open_house, spikes }
 import ./state/speaker { Speaker }
 
 test "a knock plays the wall's echoes, unless the page is muted"
@@ -29,4 +29,17 @@ test "the drawing can be heard too" with test_tabs, Speaker = SilentSpeaker {} {
   draw(tab, 2, 3, "rr")
   for button in ["Knock on A", "Hear your drawing", "Hear the wall"] { tab.click(button) }
   expect Speaker.play.calls.map(call => call.args.trace.echo_beats()[0]) == [10, 4, 10]
+}
+
+test "what's played is the whole trace, for the valves as they are now"
+    with test_tabs, Speaker = SilentSpeaker {} {
+  tab = open_house(4)
+  for button in ["Knock on A", "Shut valve 1", "Knock on B", "Shut valve 1"] {
+    hear(tab, button)
+    played = Speaker.play.calls[Speaker.play.calls.size - 1].args.trace
+    expect played.echo_beats().map(beat => (Int(beat), played.strengths[beat] > 0))
+      == spikes(tab, "wall").map(((beat, height)) => (beat, height > 0))
+  }
+
+  expect Speaker.play.calls.size == 4
 }
