@@ -13,6 +13,9 @@ import ./views/masthead { Masthead }
 import ./views/outcome_panel { OutcomePanel }
 import ./views/toolbar { Toolbar }
 
+// The one cut is never made without asking.
+claim before game.cut(_) { dialog.confirm returned true }
+
 with Speaker = WebAudio {}
 
 view Page() {

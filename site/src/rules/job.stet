@@ -1,6 +1,6 @@
 // The player's work on one house.
 import json { Json }
-import ./comparison { telling_knock }
+import ./comparison { every_echo_matches, telling_knock }
 import ./fittings { Knock }
 import ./grid { Spot }
 import ./house { House }
@@ -25,6 +25,12 @@ pub fn Job.apply(edit self, step: Step) {
 
   claim @hints >= old @hints
 
+  // Until then, each step is taken, and changes nothing else.
+  claim if old @cut is none {
+    @hints == old @hints + (if step is :take_hint { 1 } else { 0 })
+      and @drawing == (if step is :draw(drawing) { drawing } else { old @drawing })
+  }
+
   if @cut is not none { return }
   match step {
     :draw(drawing) => @drawing = drawing
@@ -47,6 +53,10 @@ pub data Outcome { find: Find, drawing_matches: Bool, is_unaided: Bool }
 // Returns none until the cut is made.
 pub fn Job.outcome(self, house: House) -> Outcome? {
   claim (result?.find == :cap) == (@cut == house.cap)
+  claim (result is none) == (@cut is none)
+  claim if result is some(it) {
+    it.drawing_matches == every_echo_matches(house, @drawing) and it.is_unaided == (@hints == 0)
+  }
 
   spot = try @cut
   Outcome {
@@ -70,6 +80,9 @@ pub proof fn cutting_as_advised_wins(house: House, job: Job, knock: Knock, spot:
 }
 
 pub fn Outcome.stars(self) -> Int {
+  claim (result > 0) == (@find == :cap)
+  claim (result == 3) == (@find == :cap and @drawing_matches and @is_unaided)
+
   if @find != :cap { return 0 }
   1 + [@drawing_matches, @is_unaided].count(is_earned => is_earned)
 }

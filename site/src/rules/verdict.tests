@@ -36,3 +36,21 @@ test "in every house, a drawing that keeps the habit and sounds right is a match
     }
   }
 }
+
+fn advice_text(plan: Str, drawn: List<Spot>) -> Text {
+  real = House.from_plan(plan)
+  (drawing, knock) = (laid([drawn]), real.wall.knock(real.wall.ends[0], real.wall.valves))
+  verdict_on(real, drawing, knock).advice(real, drawing, knock).text
+}
+
+test "the advice allows for a shut valve" {
+  plan = """
+    A . 1-*
+    |   |
+    +-+-+
+    """
+  expect advice_text(plan, [])
+    .ends_with("Look for a cap or a shut valve 4 m from A, counting along the pipes.")
+  expect advice_text(plan, path(0, 0, "rr"))
+    .ends_with("You reach a shut valve 2 m from A, which may be too soon.")
+}
