@@ -21,3 +21,11 @@ test "each pipe of a scribble is in just one run" (headings: List<Heading>) {
   reached = layout.distances_from(Spot(0, 0))
   expect layout.pipes.all(pipe => pipes.has(pipe) or not reached.has(pipe.from))
 }
+
+test "the loose pipes of a scribble are those that no end leads to" (
+  scribbles: [(Spot, List<Heading>); 3],
+) {
+  layout = laid(scribbles.map(((start, headings)) => walk(start, headings)))
+  reached = kitchen.ends.flat_map(end => layout.distances_from(end).keys())
+  expect loose_pipes(kitchen, layout) == layout.pipes.filter(pipe => not reached.has(pipe.from))
+}
