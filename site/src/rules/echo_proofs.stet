@@ -93,10 +93,6 @@ proof fn same_pipes_carry_alike(a: Layout, b: Layout, knock: Knock, leg: Leg, me
       same_pipes_carry_alike(a, b, knock, toward(leg.from, pipe), meters - 1)
     }
 
-    prove every turns_back: Bool {
-      thirds(a, knock, leg.from, turns_back) == thirds(b, knock, leg.from, turns_back)
-    }
-
     prove a.pipes.sum(pipe => fed_by(a, knock, leg, meters, pipe)) == carried(a, knock, leg, meters)
     prove b.pipes.sum(pipe => fed_by(b, knock, leg, meters, pipe)) == carried(b, knock, leg, meters)
     sum_same(
@@ -104,6 +100,5 @@ proof fn same_pipes_carry_alike(a: Layout, b: Layout, knock: Knock, leg: Leg, me
       pipe => fed_by(a, knock, leg, meters, pipe),
       pipe => fed_by(b, knock, leg, meters, pipe),
     )
-    permutation_sum(a.pipes, b.pipes, pipe => fed_by(b, knock, leg, meters, pipe))
   }
 }

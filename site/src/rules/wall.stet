@@ -86,10 +86,7 @@ pub fn Wall.all_knocks(self) -> List<Knock> {
     every shut: List<Spot> { knocks.has(@knock(end, shut)) }
   } by {
     spec setting = @valves.filter(it => shut.has(it))
-    prove settings.has(setting)
     prove @knock(end, setting) == @knock(end, shut)
-    prove @ends.map(other => @knock(other, setting)).has(@knock(end, setting))
-    prove knocks.has(@knock(end, setting))
   }
 
   knocks
