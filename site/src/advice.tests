@@ -91,3 +91,12 @@ test "the right drawing isn't passed while there's a loose pipe with caps of its
   cut(tab, 4, 5)
   expect tab.count(css(".earned")) == 3
 }
+
+test "a branch that's too long isn't blamed only on an open end at the cap's distance" {
+  tab = open_house(5)
+  hear(tab, "Knock on A")
+  draw(tab, 8, 1, "ddllllllll")
+  draw(tab, 6, 3, "ddrrr")
+  expect title(tab) == "The first difference is at beat 18"
+  expect says(tab, "look for a cap")
+}
