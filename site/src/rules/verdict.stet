@@ -1,6 +1,6 @@
 // What to tell the player about their drawing, after a knock.
 import ./comparison { Fault, Mismatch, compare, echoes_match, every_echo_matches, telling_knock }
-import ./fittings { Knock, fitting_at }
+import ./fittings { Fitting, Knock, fitting_at }
 import ./grid { Spot }
 import ./house { House }
 import ./layout { Layout, Pipe }
@@ -70,7 +70,7 @@ pub fn Verdict.advice(self, house: House, drawing: Layout, knock: Knock) -> Advi
   match self {
     :differs(mismatch) => Advice {
       title: "The first difference is at beat {mismatch.beat}",
-      text: "{fault_text(mismatch.fault)} {likely_cause(house, drawing, knock, mismatch)}",
+      text: "{fault_text(mismatch.fault)} {likely_causes(house, drawing, knock, mismatch)}",
     }
     :differs_elsewhere(other) => Advice {
       title: "This knock matches, but another doesn't",
@@ -103,35 +103,54 @@ table fault_text(fault: Fault) -> Str {
   :too_strong  => "Your echo is stronger than the wall's."
 }
 
+type Cause = stray_tee | early_end | missing_cap | stray_cap | early_valve | missing_dip
+
+// Echoes from the same distance add up, so any of the spots that answer together may be the wrong
+// one. This returns a cause for each kind of spot that could be, and always at least one.
+fn causes_among(drawn: [Fitting], is_wall_higher: Bool) -> List<Cause> {
+  (suspects, lack) = if is_wall_higher {
+    ([(Fitting.tee, Cause.stray_tee), (:open_end, :early_end)], Cause.missing_cap)
+  } else {
+    ([(Fitting.cap, Cause.stray_cap), (:shut_valve, :early_valve)], Cause.missing_dip)
+  }
+
+  var causes = suspects.filter(it => drawn.has(it.0)).map(it => it.1)
+  if causes.is_empty() or drawn.has(:coupling) { causes.push(lack) }
+  causes
+}
+
 // This goes by the traces and the drawing alone, so it gives away nothing that the player can't
 // see.
-fn likely_cause(house: House, drawing: Layout, knock: Knock, mismatch: Mismatch) -> Text {
+fn likely_causes(house: House, drawing: Layout, knock: Knock, mismatch: Mismatch) -> Text {
   traces = compare(house, drawing, knock)
   is_wall_higher = traces.wall.strengths[mismatch.beat] > traces.drawing.strengths[mismatch.beat]
   drawn =
     spots_answering(drawing, knock, mismatch.beat).map(spot => fitting_at(drawing, knock, spot))
   there = "{mismatch.beat / 2} m from {house.wall.name_of(knock.at)}"
+  cap = if knock.shut_valves.is_empty() { "a cap" } else { "a cap or a shut valve" }
 
-  if is_wall_higher {
-    if drawn.has(:tee) {
-      return "You've drawn a tee {there}, and it may not belong there."
-    }
+  causes = causes_among(drawn, is_wall_higher)
+  var text = first_cause_text(causes[0], there, cap)
+  for cause in causes[1..] { text.add(" Or {other_cause_text(cause)} at that distance.") }
+  text
+}
 
-    if drawn.has(:open_end) {
-      return "You reach an open end {there}, which may be too soon."
-    }
-
-    valve = if knock.shut_valves.is_empty() { "" } else { " or a shut valve" }
-    return "Look for a cap{valve} {there}, counting along the pipes."
+fn first_cause_text(cause: Cause, there: Str, cap: Str) -> Text {
+  match cause {
+    :stray_tee => "You've drawn a tee {there}, and it may not belong there."
+    :early_end => "You reach an open end {there}, which may be too soon."
+    :missing_cap => "Look for {cap} {there}, counting along the pipes."
+    :stray_cap => "Your pipe stops {there}, so it answers like a cap. If it isn't one, carry it on or branch it."
+    :early_valve => "You reach a shut valve {there}, which may be too soon."
+    :missing_dip => "Look for a tee or an open end {there}, counting along the pipes."
   }
+}
 
-  if drawn.has(:cap) {
-    return "Your pipe stops {there}, so it answers like a cap. If it isn't one, carry it on or branch it."
-  }
-
-  if drawn.has(:shut_valve) {
-    return "You reach a shut valve {there}, which may be too soon."
-  }
-
-  "Look for a tee or an open end {there}, counting along the pipes."
+table other_cause_text(cause: Cause) -> Str {
+  :stray_tee   => "check the tee"
+  :early_end   => "check the open end"
+  :missing_cap => "look for a cap"
+  :stray_cap   => "check the cap"
+  :early_valve => "check the shut valve"
+  :missing_dip => "look for a tee"
 }

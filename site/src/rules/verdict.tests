@@ -1,4 +1,3 @@
-import ./fittings { Fitting }
 import ./grid { Heading, all_spots }
 import ./helpers { laid, path }
 import ./layout { pipe_between }
