@@ -78,3 +78,13 @@ test "a finger's tap only asks about the cut, and a stray Enter doesn't make it"
   tab.press("enter")
   expect tab.count(css(".hole")) == 0
 }
+
+test "one press doesn't plaster over a drawing and its stars" {
+  tab = open_house(1)
+  draw(tab, 2, 3, "rrrrr")
+  cut(tab, 7, 3)
+  tab.click("Plaster over and start again")
+  tab.press("escape")
+  tab.reload()
+  expect tab.count(css(".earned")) == 3 and tab.attribute(css(".old-chalk"), "d") != ""
+}
