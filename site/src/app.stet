@@ -2,8 +2,10 @@ import widgets/dialog
 import widgets/shortcuts
 import widgets/toasts
 import widgets/tooltips
+import ./rules/job { Job }
 import ./state/commands
 import ./state/game
+import ./state/listening
 import ./state/speaker { Speaker, WebAudio }
 import ./views/advice_panel { AdvicePanel, Afterword }
 import ./views/board { Board }
@@ -13,8 +15,13 @@ import ./views/masthead { Masthead }
 import ./views/outcome_panel { OutcomePanel }
 import ./views/toolbar { Toolbar }
 
-// The one cut is never made without asking.
+// The one cut is never made without asking, by any route, and nor is a job thrown away.
 claim before game.cut(_) { dialog.confirm returned true }
+claim before Job.apply(_, step) { step is not :cut(_) or dialog.confirm returned true }
+claim before game.start_over() { dialog.confirm returned true }
+
+// Nothing goes round those to write what's saved.
+claim never uses Storage.set except [game.apply, game.start_over, game.go_to, listening.toggle_mute]
 
 with Speaker = WebAudio {}
 
