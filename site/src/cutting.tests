@@ -1,7 +1,12 @@
-import test_tabs { css }
-import ./helpers { aim_saw, cut, draw, open_house }
+import test_tabs { BrowserTab, css }
+import ./helpers { aim_saw, chalked_lengths, cut, draw, open_house }
 
 with test_tabs
+
+fn start_again(tab: BrowserTab) {
+  tab.click("Plaster over and start again")
+  tab.click("Plaster over")
+}
 
 test "cutting at the cap wins, and shows the plumbing" {
   tab = open_house(1)
@@ -34,7 +39,7 @@ test "a miss is final, even after a reload, until the job is started again" {
   expect tab.attribute(css(".old-chalk"), "d") == ""
     and tab.attribute(css(".hole"), "transform") == "translate(600 240)"
 
-  tab.click("Plaster over and start again")
+  start_again(tab)
   expect tab.count(css(".copper")) == 0
   cut(tab, 6, 3)
   expect tab.is_visible("Fetch a bucket: that pipe was full")
@@ -87,4 +92,14 @@ test "one press doesn't plaster over a drawing and its stars" {
   tab.press("escape")
   tab.reload()
   expect tab.count(css(".earned")) == 3 and tab.attribute(css(".old-chalk"), "d") != ""
+}
+
+test "a late yes to starting again doesn't erase what another tab has drawn since" {
+  (first, second) = (open_house(1), open_house(1))
+  cut(first, 0, 0)
+  first.click("Plaster over and start again")
+  start_again(second)
+  draw(second, 2, 3, "rr")
+  first.click("Plaster over")
+  expect chalked_lengths(first) == ["2"] and chalked_lengths(second) == ["2"]
 }

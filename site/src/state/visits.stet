@@ -31,7 +31,19 @@ pub action cut_at(spot: Spot) {
   if is_sure { game.cut(spot) }
 }
 
-pub fn start_over() {
+pub action start_over() {
+  skip if running
+
+  is_sure = await dialog.confirm(
+    "Start this house again?",
+    detail: "Your drawing and any stars that you earned here will be gone for good.",
+    accept: "Plaster over",
+    decline: "Keep them",
+    is_destructive: true,
+  )
+
+  // Another tab may have started again meanwhile, and its new drawing wasn't in question.
+  if not is_sure or not game.is_cut { return }
   game.start_over()
   put_tools_away()
 }
