@@ -58,3 +58,17 @@ test "work that an earlier visit saved still fits a built house" {
   cut(tab, 3, 0)
   expect tab.texts(css(".earned")) == ["Found the cap", "Matched every echo"]
 }
+
+// A browser that's killed undoes up to a minute of writes to `:local`.
+test "a drawing and a cut outlast a browser that's killed" {
+  tab = open_house(1)
+  on_disk = Map.of(tab.stored_keys(:local), key => (key, tab.stored(:local, key)))
+  draw(tab, 2, 3, "rrrrr")
+  cut(tab, 7, 3)
+  for key in tab.stored_keys(:local) {
+    tab.store(:local, key, on_disk.get(key) else none, is_heard: false)
+  }
+
+  tab.reload()
+  expect tab.count(css(".earned")) == 3
+}
