@@ -12,7 +12,7 @@ pub SilentSpeaker is Speaker {
 
 pub fn open_house(number: Int) -> BrowserTab {
   tab = open_tab("/")
-  tab.store(:local, "knock-on-the-pipes", "\{\"last_visited\": {number}}")
+  tab.store(:unsent, "knock-on-the-pipes.work", "\{\"last_visited\": {number}}")
   tab.reload()
   tab.set_frame_rate(10)
   tab

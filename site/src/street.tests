@@ -1,4 +1,4 @@
-import test_tabs { css }
+import test_tabs { TabStorageArea, css, open_tab }
 import ./helpers { SilentSpeaker, chalked_lengths, cut, draw, open_house }
 import ./state/speaker { Speaker }
 
@@ -38,17 +38,15 @@ test "the street ends" {
 
 // The page builds its houses in JavaScript, where the rules' own tests don't run.
 test "work that an earlier visit saved still fits a built house" {
-  tab = open_house(7)
-  tab.store(
-    :local,
-    "knock-on-the-pipes",
-    """
-      \{"last_visited": 7, "jobs": [[7, \{"hints": 1, "cut": null, "drawing": [
-        \{"from": \{"column": 1, "row": 2}, "to": \{"column": 1, "row": 3}},
-        \{"from": \{"column": 1, "row": 1}, "to": \{"column": 1, "row": 2}}
-      ]}]]}
-      """,
-  )
+  (area, key) =
+    each((TabStorageArea.local, "knock-on-the-pipes"), (:unsent, "knock-on-the-pipes.work"))
+  tab = open_tab("/")
+  tab.store(area, key, """
+    \{"last_visited": 7, "jobs": [[7, \{"hints": 1, "cut": null, "drawing": [
+      \{"from": \{"column": 1, "row": 2}, "to": \{"column": 1, "row": 3}},
+      \{"from": \{"column": 1, "row": 1}, "to": \{"column": 1, "row": 2}}
+    ]}]]}
+    """)
   tab.reload()
   expect chalked_lengths(tab) == ["2"] and tab.count(css(".hint")) == 1
 
@@ -57,6 +55,25 @@ test "work that an earlier visit saved still fits a built house" {
   draw(tab, 5, 0, "ll")
   cut(tab, 3, 0)
   expect tab.texts(css(".earned")) == ["Found the cap", "Matched every echo"]
+}
+
+test "every house that an earlier version saved is carried over, just once" {
+  tab = open_tab("/")
+  tab.store(
+    :local,
+    "knock-on-the-pipes",
+    """
+      \{"last_visited": 2, "jobs": [
+        [1, \{"hints": 0, "cut": \{"column": 7, "row": 3}, "drawing": []}],
+        [2, \{"hints": 1, "cut": null, "drawing": []}]
+      ]}
+      """,
+  )
+  tab.reload()
+  cut(tab, 4, 5)
+  tab.reload()
+  tab.click("Houses")
+  expect tab.texts(css(".door small"))[..3] == ["★★☆", "★☆☆", "To do"]
 }
 
 // A browser that's killed undoes up to a minute of writes to `:local`.

@@ -13,8 +13,17 @@ Progress is Json
 
 pub var history = undo.History<Layout>.new()
 
-// Undo is forgotten when another tab saves, so that it can't erase that tab's work.
-live progress = storage.slot("knock-on-the-pipes", Progress {}, on.outside_change: @history.clear())
+// Earlier versions of the page saved here. It's only read, as the starting point for `progress`.
+live earlier_progress = storage.slot("knock-on-the-pipes", Progress {})
+
+// The area `:unsent` is the one that outlasts a crash. Undo is forgotten when another tab saves, so
+// that it can't erase that tab's work.
+live progress = storage.slot(
+  "knock-on-the-pipes.work",
+  @earlier_progress.value,
+  area: :unsent,
+  on.outside_change: @history.clear(),
+)
 
 // This doesn't follow what's saved, so two tabs can be at different houses.
 pub var number: HouseNumber = @progress.value.last_visited
