@@ -73,3 +73,19 @@ test "two tabs add to one drawing, and neither can undo the other" {
   draw(second, 4, 3, "r")
   expect chalked_lengths(first) == ["3"] and first.is_disabled("Undo")
 }
+
+test "a drag across the roof doesn't rub out the row below it" {
+  tab = open_house(1)
+  draw(tab, 2, 0, "rrrr")
+  tab.click("Erase")
+  drag(tab, [(2.0, -1.2), (6.0, -1.2)])
+  expect chalked_lengths(tab) == ["4"]
+}
+
+test "the cloth rubs out a line that's tapped halfway between a dot and a valve" {
+  tab = open_house(4)
+  draw(tab, 5, 3, "r")
+  tab.click("Erase")
+  drag(tab, [(5.53, 3.0)])
+  expect chalked_lengths(tab) == [] and tab.count(css(".valve.shut")) == 0
+}
