@@ -89,3 +89,29 @@ test "the cloth rubs out a line that's tapped halfway between a dot and a valve"
   drag(tab, [(5.53, 3.0)])
   expect chalked_lengths(tab) == [] and tab.count(css(".valve.shut")) == 0
 }
+
+test "a press that starts anywhere outside the wall leaves no mark" {
+  set_time_limit(120s)
+  tab = open_house(1)
+  sides = [(-0.7, 0.0), (-0.7, 2.0), (10.7, 2.0), (10.7, 5.0)]
+  for start in sides + [0.0, 3.0, 7.0].flat_map(column => [(column, -0.7), (column, 5.7)]) {
+    drag(tab, [start])
+    drag(tab, [start, (5.0, 2.0)])
+    expect tab.is_disabled("Undo")
+  }
+}
+
+test "with the cloth, a tap is for the fixture or the line that it's on, from any side" {
+  set_time_limit(120s)
+  (column, row) = each((7, 1), (6, 3))  // These are end B and valve 1.
+  (step, across, down) = each(("u", 0.0, -1.0), ("r", 1.0, 0.0), ("d", 0.0, 1.0), ("l", -1.0, 0.0))
+
+  // A fixture's picture reaches 0.4 m from its middle.
+  (meters, is_on_fixture) = each((0.35, true), (0.45, false))
+  tab = open_house(4)
+  draw(tab, column, row, step)
+  tab.click("Erase")
+  drag(tab, [(F64(column) + across * meters, F64(row) + down * meters)])
+  expect chalked_lengths(tab).is_empty() == not is_on_fixture
+  expect (tab.count(css(".knocked, .shut")) == 1) == is_on_fixture
+}
