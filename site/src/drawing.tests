@@ -103,15 +103,16 @@ test "a press that starts anywhere outside the wall leaves no mark" {
 
 test "with the cloth, a tap is for the fixture or the line that it's on, from any side" {
   set_time_limit(120s)
-  (column, row) = each((7, 1), (6, 3))  // These are end B and valve 1.
-  (step, across, down) = each(("u", 0.0, -1.0), ("r", 1.0, 0.0), ("d", 0.0, 1.0), ("l", -1.0, 0.0))
+  (column, row) = each((7.0, 1.0), (6.0, 3.0))  // These are end B and valve 1.
+  (across, down) = each((0.0, -1.0), (1.0, 0.0), (0.0, 1.0), (-1.0, 0.0))
 
   // A fixture's picture reaches 0.4 m from its middle.
   (meters, is_on_fixture) = each((0.35, true), (0.45, false))
   tab = open_house(4)
-  draw(tab, column, row, step)
+  drag(tab, [(column, row), (column + across, row + down)])
+  expect chalked_lengths(tab) == ["1"]
   tab.click("Erase")
-  drag(tab, [(F64(column) + across * meters, F64(row) + down * meters)])
+  drag(tab, [(column + across * meters, row + down * meters)])
   expect chalked_lengths(tab).is_empty() == not is_on_fixture
   expect (tab.count(css(".knocked, .shut")) == 1) == is_on_fixture
 }

@@ -30,6 +30,8 @@ pub fn path_of(pipes: [Pipe]) -> Text {
 // Any place in the picture, in meters from the top left spot.
 pub type Point { column: F64, row: F64 }
 
+pub fn middle_of(spot: Spot) -> Point { Point { column: F64(spot.column), row: F64(spot.row) } }
+
 pub fn point_under(event: PointerEvent) -> Point {
   scale = F64(picture_width) / event.width
   Point {

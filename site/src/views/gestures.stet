@@ -5,10 +5,13 @@ import ../state/game
 import ../state/listening
 import ../state/sketch
 import ../state/visits
-import ./geometry { Point, point_under }
+import ./geometry { Point, middle_of, point_under }
 
 // A press that moves less than this many meters is a tap.
 const tap_slack = 0.35
+
+// The picture of an end or a valve reaches this many meters from its middle.
+const fixture_reach = 0.4
 
 type Press { pointer: Int, origin: Point, is_drag: Bool = false }
 
@@ -26,7 +29,8 @@ pub fn press(event: PointerEvent) {
 
   // A second finger takes over from the first.
   cancel()
-  @held = Press { pointer: event.id, origin: point_under(event) }
+  origin = point_under(event)
+  if origin.is_on_wall() { @held = Press { pointer: event.id, origin } }
 }
 
 pub fn move(event: PointerEvent) {
@@ -47,15 +51,24 @@ pub fn release(event: PointerEvent) {
   if current.pointer != event.id { return }
 
   @held = none
-  if current.is_drag {
-    sketch.finish_stroke()
-  } else if current.origin.is_on_wall() {
-    @tapped = current.origin
-  }
+  if current.is_drag { sketch.finish_stroke() } else { @tapped = current.origin }
 }
 
 pub fn click() {
-  if @tapped.take() is some(point) { tap(point.nearest_spot(), gap: point.gap()) }
+  point = @tapped.take() else return
+  if line_to_rub_out(point) is some(pipe) {
+    sketch.toggle(pipe)
+  } else {
+    tap(point.nearest_spot(), gap: point.gap())
+  }
+}
+
+// A fixture takes the taps that just miss it, but not from the cloth on a line that shows there.
+fn line_to_rub_out(point: Point) -> Pipe? {
+  if sketch.tool != :cloth or game.is_cut { return none }
+  if point.distance_to(middle_of(point.nearest_spot())) <= fixture_reach { return none }
+  pipe = try point.gap()
+  if game.work.drawing.pipes.has(pipe) { pipe } else { none }
 }
 
 // `gap` is the place for a pipe that the tap fell on, if any.
