@@ -71,3 +71,11 @@ test "clicking at random breaks nothing" {
   set_time_limit(120s)
   open_house(each(1, 6)).run_random_steps(60)
 }
+
+test "a valve's key that's held down turns it just once" {
+  tab = open_house(4)
+  tab.key_down("1")
+  tab.key_repeat("1")
+  tab.key_up("1")
+  expect tab.count(css(".valve.shut")) == 1
+}
