@@ -1,5 +1,5 @@
 import test_tabs { css, open_tab }
-import ./helpers { SilentSpeaker, chalked_lengths, drag, draw, hear, open_house }
+import ./helpers { SilentSpeaker, chalked_lengths, drag, draw, hear, move_cursor, open_house }
 import ./state/speaker { Speaker }
 
 with test_tabs, Speaker = SilentSpeaker {}
@@ -78,4 +78,25 @@ test "a valve's key that's held down turns it just once" {
   tab.key_repeat("1")
   tab.key_up("1")
   expect tab.count(css(".valve.shut")) == 1
+}
+
+test "every key that knocks does so once, however long it's held" {
+  tab = open_house(6)
+  tab.click("Knock on A")
+  move_cursor(tab, 0, 0)
+  for done, key in ["a", "b", "c", "d", "1", "2", "enter", "space"] {
+    tab.key_down(key)
+    for _ in 0..3 { tab.key_repeat(key) }
+    tab.key_up(key)
+    expect Speaker.play.calls.size == done + 2
+  }
+}
+
+test "Undo's key goes on undoing while it's held" {
+  tab = open_house(1)
+  draw(tab, 2, 3, "rrr")
+  tab.key_down("ctrl")
+  tab.key_down("z")
+  tab.key_repeat("z")
+  expect chalked_lengths(tab) == ["1"]
 }
