@@ -31,7 +31,9 @@ view Page() {
   <div
     class="page dark"
     on.keydown={
-      if @keys.press(event, commands.available) is some(shortcut) { commands.run(shortcut) }
+      if @keys.press(event, commands.available) is some(shortcut) {
+        commands.run(shortcut, event.repeat)
+      }
     }
   >
     <Masthead/>

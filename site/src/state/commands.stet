@@ -28,7 +28,9 @@ fn turn_command(valve: Spot) -> Command<Shortcut> {
   Command { id: :turn(valve), label: "Turn valve {name}", keys: name }
 }
 
-pub fn run(shortcut: Shortcut) {
+// Only Undo and Redo go on while their keys are held down.
+pub fn run(shortcut: Shortcut, is_repeat: Bool) {
+  if is_repeat and shortcut is not :undo | :redo { return }
   match shortcut {
     :knock(end) => listening.knock_on(end)
     :turn(valve) => listening.turn(valve)
