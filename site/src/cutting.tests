@@ -103,3 +103,10 @@ test "a late yes to starting again doesn't erase what another tab has drawn sinc
   first.click("Plaster over")
   expect chalked_lengths(first) == ["2"] and chalked_lengths(second) == ["2"]
 }
+
+test "on a phone that's on its side, the question doesn't hide the mark that it asks about" {
+  tab = open_house(2)
+  tab.resize(844, 390)
+  aim_saw(tab, 4, 5)
+  expect not tab.bounding_box(css("dialog")).overlaps(tab.bounding_box(css(".aim")))
+}
