@@ -110,3 +110,18 @@ test "on a phone that's on its side, the question doesn't hide the mark that it 
   aim_saw(tab, 4, 5)
   expect not tab.bounding_box(css("dialog")).overlaps(tab.bounding_box(css(".aim")))
 }
+
+test "the mark is in the window and clear of the question, in any row and on any screen" {
+  set_time_limit(120s)
+  (width, height) = each((667, 320), (932, 370), (360, 480), (1280, 560))
+  tab = open_house(1)
+  tab.resize(width, height)
+  aim_saw(tab, 7, 0)
+  for _ in 0..6 {
+    mark = tab.bounding_box(css(".aim"))
+    expect 0.0 <= mark.y and mark.y + mark.height <= F64(height)
+    expect not tab.bounding_box(css("dialog")).overlaps(mark)
+    tab.click("Keep listening")
+    for key in ["down", "enter"] { tab.press_in(css("#board"), key) }
+  }
+}
