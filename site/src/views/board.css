@@ -8,9 +8,11 @@ svg:focus-visible .cursor { display: inline }
 .crooked, .loose { stroke: var(--wrong); stroke-width: 5; stroke-linecap: round }
 
 .sawing :global(.dot) { fill: var(--brass); stroke: #f0c56550; stroke-width: 12 }
-.aim { stroke: var(--brass); stroke-width: 8; stroke-linecap: round }
 .hint { stroke: var(--copper); stroke-width: 20; stroke-linecap: round; opacity: 0.5 }
 .old-chalk { stroke: var(--chalk); stroke-width: 3; stroke-linecap: round; stroke-dasharray: 3 7 }
+
+/* The mark is scrolled into view, with room under it for the question about the cut. */
+.aim { stroke: var(--brass); stroke-width: 8; stroke-linecap: round; scroll-margin-block: 1rem 14rem }
 
 .beckon { fill: none; stroke: var(--copper); stroke-width: 2.5; animation: beckon 1.8s ease-out infinite }
 
