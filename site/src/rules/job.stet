@@ -42,6 +42,10 @@ pub fn Job.apply(edit self, step: Step) {
 // Each hint shows one more of these runs. The forgotten branch is never among them.
 pub fn hint_runs(house: House) -> List<Run> {
   claim every run in result { not run.spots.has(house.cap) }
+  claim every run: Run {
+    run.spots.has(house.cap)
+      or result.has(run) == connected_runs(house.wall, house.plumbing).has(run)
+  }
 
   connected_runs(house.wall, house.plumbing).filter(run => not run.spots.has(house.cap))
 }
@@ -54,6 +58,10 @@ pub data Outcome { find: Find, drawing_matches: Bool, is_unaided: Bool }
 pub fn Job.outcome(self, house: House) -> Outcome? {
   claim (result?.find == :cap) == (@cut == house.cap)
   claim (result is none) == (@cut is none)
+  claim if @cut is some(spot) and spot != house.cap {
+    (result?.find == :live_pipe) == (any pipe in house.plumbing.pipes { pipe.touches(spot) })
+  }
+
   claim if result is some(it) {
     it.drawing_matches == every_echo_matches(house, @drawing) and it.is_unaided == (@hints == 0)
   }
@@ -81,6 +89,8 @@ pub proof fn cutting_as_advised_wins(house: House, job: Job, knock: Knock, spot:
 
 pub fn Outcome.stars(self) -> Int {
   claim (result > 0) == (@find == :cap)
+  claim 0 <= result <= 3
+  claim (result >= 2) == (@find == :cap and (@drawing_matches or @is_unaided))
   claim (result == 3) == (@find == :cap and @drawing_matches and @is_unaided)
 
   if @find != :cap { return 0 }

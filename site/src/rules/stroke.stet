@@ -44,6 +44,20 @@ pub fn Stroke.applied_to(self, drawing: Layout, wall: Wall) -> Redrawn {
     }
   }
 
+  // Neither changes a pipe that's off its path, and the cloth takes every one that's on it.
+  claim every pipe: Pipe {
+    if pipes_along(@path).has(pipe) {
+      not (@is_erasing and result.drawing.pipes.has(pipe))
+    } else {
+      result.drawing.pipes.has(pipe) == drawing.pipes.has(pipe)
+    }
+  }
+
+  // Chalk leaves out no pipe without saying why.
+  claim if not @is_erasing and result.refusal is none {
+    every pipe in pipes_along(@path) { result.drawing.pipes.has(pipe) }
+  }
+
   var redrawn = Redrawn { drawing }
   for pipe in pipes_along(@path) {
     if @is_erasing {

@@ -20,7 +20,10 @@ pub fn verdict_on(house: House, drawing: Layout, knock: Knock) -> Verdict {
     result == :differs(first)
   }
 
+  // A difference is one that shows on this trace, or else on that of a knock that can be made.
+  claim (result is :differs(_)) == not echoes_match(house, drawing, knock)
   claim if result is :differs_elsewhere(other) { not echoes_match(house, drawing, other) }
+  claim if result is :differs_elsewhere(other) { house.wall.all_knocks().has(other) }
   claim (result is :crooked(_) | :loose(_) | :sounds_alike | :matches)
     == (echoes_match(house, drawing, knock) and every_echo_matches(house, drawing))
 
@@ -31,6 +34,9 @@ pub fn verdict_on(house: House, drawing: Layout, knock: Knock) -> Verdict {
 
   // A match tells the player to cut at the drawn cap, so there's just one, and it's the real one.
   claim if result is :matches { has_just_the_real_cap(house, drawing) }
+  claim if result is :matches {
+    crooked_run(house.wall, drawing) is none and loose_pipes(house.wall, drawing).is_empty()
+  }
 
   // Nothing else keeps a drawing from being called a match.
   claim if result is :crooked(run) { crooked_run(house.wall, drawing) == run }

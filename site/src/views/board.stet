@@ -51,7 +51,13 @@ pub view Board() {
       />
     }
     if visits.aim is some(spot) {
-      <path id="aim" class="aim" transform={move_to(spot)} d="M-18 -18l36 36M18 -18l-36 36" on.mount={Window.scroll_into_view("aim")}/>
+      <path
+        id="aim"
+        class="aim"
+        transform={move_to(spot)}
+        d="M-18 -18l36 36M18 -18l-36 36"
+        on.mount={Window.scroll_into_view("aim")}
+      />
     }
     <rect
       class="cursor"
