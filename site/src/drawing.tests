@@ -116,3 +116,19 @@ test "with the cloth, a tap is for the fixture or the line that it's on, from an
   expect chalked_lengths(tab).is_empty() == not is_on_fixture
   expect (tab.count(css(".knocked, .shut")) == 1) == is_on_fixture
 }
+
+test "wiping asks first, a no changes nothing, and Undo takes back a yes" {
+  tab = open_house(2)
+  draw(tab, 1, 2, "rrrrrrrr")
+  tab.click("Wipe the wall")
+  expect chalked_lengths(tab) == ["8"]
+  tab.click("Keep the drawing")
+  tab.reload()
+  expect chalked_lengths(tab) == ["8"]
+
+  tab.click("Wipe the wall")
+  tab.click("Wipe it")
+  expect chalked_lengths(tab) == []
+  tab.click("Undo")
+  expect chalked_lengths(tab) == ["8"]
+}
