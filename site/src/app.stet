@@ -6,6 +6,7 @@ import ./rules/job { Job }
 import ./state/commands
 import ./state/game
 import ./state/listening
+import ./state/sketch
 import ./state/speaker { Speaker, WebAudio }
 import ./views/advice_panel { AdvicePanel, Afterword }
 import ./views/board { Board }
@@ -19,6 +20,9 @@ import ./views/toolbar { Toolbar }
 claim before game.cut(_) { dialog.confirm returned true }
 claim before Job.apply(_, step) { step is not :cut(_) or dialog.confirm returned true }
 claim before game.start_over() { dialog.confirm returned true }
+
+// Only a stroke replaces the drawing without asking.
+claim never uses game.redraw except [sketch.finish_stroke]
 
 // Nothing goes round those to write what's saved.
 claim never uses Storage.set except [game.apply, game.start_over, game.go_to, listening.toggle_mute]
