@@ -22,7 +22,8 @@ claim before Job.apply(_, step) { step is not :cut(_) or dialog.confirm returned
 claim before game.start_over() { dialog.confirm returned true }
 
 // Only a stroke replaces the drawing without asking.
-claim never uses game.redraw except [sketch.finish_stroke]
+claim never uses game.redraw except [sketch.finish_stroke, game.wipe]
+claim before game.wipe() { dialog.confirm returned true }
 
 // Nothing goes round those to write what's saved.
 claim never uses Storage.set except [game.apply, game.start_over, game.go_to, listening.toggle_mute]

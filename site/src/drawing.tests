@@ -58,6 +58,7 @@ test "erasing and wiping can be undone, and the drawing outlasts a reload" {
   draw(tab, 4, 2, "r")
   expect chalked_lengths(tab) == ["5"]
   tab.click("Wipe the wall")
+  tab.click("Wipe it")
   expect chalked_lengths(tab) == []
   tab.click("Undo")
   tab.click("Undo")
@@ -131,4 +132,25 @@ test "wiping asks first, a no changes nothing, and Undo takes back a yes" {
   expect chalked_lengths(tab) == []
   tab.click("Undo")
   expect chalked_lengths(tab) == ["8"]
+}
+
+test "a late yes to wiping doesn't erase what another tab has drawn since" {
+  (first, second) = (open_house(1), open_house(1))
+  draw(first, 2, 3, "rr")
+  first.click("Wipe the wall")
+  draw(second, 4, 3, "r")
+  first.click("Wipe it")
+  expect chalked_lengths(first) == ["3"] and chalked_lengths(second) == ["3"]
+  expect first.is_visible("The drawing has changed in another tab, so it wasn't wiped.")
+}
+
+test "Undo's key does nothing behind the question about wiping, and works after it" {
+  tab = open_house(1)
+  draw(tab, 2, 3, "rr")
+  tab.click("Wipe the wall")
+  tab.press("ctrl+z")
+  expect chalked_lengths(tab) == ["2"]
+  tab.click("Wipe it")
+  tab.press("ctrl+z")
+  expect chalked_lengths(tab) == ["2"]
 }

@@ -51,6 +51,8 @@ pub fn redraw(drawing: Layout) {
   apply(:draw(drawing))
 }
 
+pub fn wipe() { redraw(Layout()) }
+
 pub fn undo_drawing() {
   var drawing = @work.drawing
   if @history.undo(edit drawing) { apply(:draw(drawing)) }

@@ -1,4 +1,4 @@
-// The steps that begin and end a job, which touch the game, the knock and the tools together.
+// The steps that ask first, and those that touch the game, the knock and the tools together.
 import widgets/dialog
 import widgets/toasts
 import ../rules/grid { Spot }
@@ -9,6 +9,26 @@ import ./sketch
 
 // Where the saw is held, while the player is asked whether to cut.
 pub var aim: Spot? = none
+
+pub action wipe() {
+  skip if running
+
+  in_question = copy game.work.drawing
+  is_sure = await dialog.confirm(
+    "Wipe the wall?",
+    detail: "Your whole drawing will be rubbed out. Undo can bring it back, but not after you reload or leave this house.",
+    accept: "Wipe it",
+    decline: "Keep the drawing",
+    is_destructive: true,
+  )
+
+  if not is_sure { return }
+  if game.work.drawing == in_question {
+    game.wipe()
+  } else {
+    toasts.show("The drawing has changed in another tab, so it wasn't wiped.")
+  }
+}
 
 pub action cut_at(spot: Spot) {
   skip if running

@@ -1,7 +1,7 @@
 import icons { Icon }
-import ../rules/layout { Layout }
 import ../state/game
 import ../state/sketch
+import ../state/visits
 
 pub view Toolbar() {
   <div class="toolbar">
@@ -36,7 +36,7 @@ pub view Toolbar() {
       aria-label="Wipe the wall"
       data-tip="Wipe the wall"
       disabled={game.work.drawing.pipes.is_empty()}
-      on.click={game.redraw(Layout())}
+      on.click={visits.wipe()}
     >
       <Icon name={icons.trash_2}/>
     </button>
