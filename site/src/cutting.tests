@@ -1,12 +1,7 @@
-import test_tabs { BrowserTab, css }
-import ./helpers { aim_saw, chalked_lengths, cut, draw, open_house }
+import test_tabs { css }
+import ./helpers { aim_saw, chalked_lengths, cut, draw, open_house, start_again }
 
 with test_tabs
-
-fn start_again(tab: BrowserTab) {
-  tab.click("Plaster over and start again")
-  tab.click("Plaster over")
-}
 
 test "cutting at the cap wins, and shows the plumbing" {
   tab = open_house(1)

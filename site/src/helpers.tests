@@ -1,6 +1,9 @@
 import test_tabs { BrowserTab, css, open_tab, wait }
 import ./rules/echoes { Trace }
+import ./rules/grid { Spot }
+import ./rules/layout { pipes_along }
 import ./state/speaker { Speaker }
+import ./views/geometry { path_of }
 
 // With this in place of Web Audio, a test that knocks can stay in the quicker, simulated browser.
 pub data SilentSpeaker {}
@@ -59,6 +62,12 @@ pub fn draw(tab: BrowserTab, column: Int, row: Int, steps: Str) {
 
 pub fn chalked_lengths(tab: BrowserTab) -> List<Text> { tab.texts(css(".length")) }
 
+// Whether the hints show just these runs, each of which is given as its spots.
+pub fn shows_hints(tab: BrowserTab, runs: [List<Spot>]) -> Bool {
+  tab.count(css(".hint")) == runs.size
+    and runs.all(spots => tab.count(css(".hint[d='{path_of(pipes_along(spots))}']")) == 1)
+}
+
 pub fn hear(tab: BrowserTab, button: Str) {
   tab.click(button)
   wait(5s)
@@ -73,4 +82,22 @@ pub fn aim_saw(tab: BrowserTab, column: Int, row: Int) {
 pub fn cut(tab: BrowserTab, column: Int, row: Int) {
   aim_saw(tab, column, row)
   tab.click("Make the cut")
+}
+
+pub fn start_again(tab: BrowserTab) {
+  tab.click("Plaster over and start again")
+  tab.click("Plaster over")
+}
+
+// Reads what the doors of this block say.
+pub fn doors(tab: BrowserTab) -> List<Text> {
+  tab.click("Houses")
+  results = tab.texts(css(".door small"))
+  tab.click("Close")
+  results
+}
+
+pub fn call_at(tab: BrowserTab, number: Int) {
+  tab.click("Houses")
+  tab.click(css(".door b", text: "{number}"))
 }

@@ -1,0 +1,53 @@
+import test_tabs { css, open_tab }
+import ./helpers { SilentSpeaker, call_at, cut, doors, draw, open_house, shows_hints, start_again }
+import ./rules/helpers as rules_helpers { path }
+import ./state/speaker { Speaker }
+
+with test_tabs, Speaker = SilentSpeaker {}
+
+const practice_note = "This try is practice: finding the cap earns one star and no more."
+
+test "copying the plumbing after a miss is practice, and earns one star" {
+  tab = open_house(2)
+  cut(tab, 0, 0)
+  expect not tab.is_visible(practice_note)
+  start_again(tab)
+  expect doors(tab)[1] == "Missed" and tab.is_visible(practice_note)
+  tab.reload()
+  expect doors(tab)[1] == "Missed" and tab.is_visible(practice_note)
+
+  draw(tab, 1, 2, "rrrrrrrr")
+  draw(tab, 4, 2, "ddd")
+  cut(tab, 4, 5)
+  expect tab.texts(css("#outcome li")) == ["Found the cap"] and tab.count(css(".earned")) == 1
+  expect tab.has_text(css("#outcome"), practice_note) and doors(tab)[1] == "★☆☆"
+}
+
+test "in older work, a cut was the first try and keeps its stars, and hints show what they did" {
+  tab = open_tab("/")
+  tab.store(
+    :unsent,
+    "knock-on-the-pipes.work",
+    """
+      \{"last_visited": 6, "jobs": [
+        [1, \{"hints": 0, "cut": \{"column": 7, "row": 3}, "drawing": [
+          \{"from": \{"column": 2, "row": 3}, "to": \{"column": 3, "row": 3}},
+          \{"from": \{"column": 3, "row": 3}, "to": \{"column": 4, "row": 3}},
+          \{"from": \{"column": 4, "row": 3}, "to": \{"column": 5, "row": 3}},
+          \{"from": \{"column": 5, "row": 3}, "to": \{"column": 6, "row": 3}},
+          \{"from": \{"column": 6, "row": 3}, "to": \{"column": 7, "row": 3}}
+        ]}],
+        [6, \{"hints": 2, "drawing": []}]
+      ]}
+      """,
+  )
+  tab.reload()
+  expect shows_hints(tab, [path(0, 0, "ddd"), path(0, 3, "rr")])
+  expect not tab.is_visible(practice_note)
+  expect doors(tab)[0] == "★★★" and doors(tab)[5] == "To do"
+
+  call_at(tab, 1)
+  start_again(tab)
+  cut(tab, 0, 0)
+  expect doors(tab)[0] == "★★★" and tab.has_text(css("#outcome"), practice_note)
+}
