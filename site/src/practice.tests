@@ -1,4 +1,4 @@
-import test_tabs { css, open_tab }
+import test_tabs { BrowserTab, css, open_tab }
 import ./helpers { SilentSpeaker, call_at, cut, doors, draw, open_house, shows_hints, start_again }
 import ./rules/helpers as rules_helpers { path }
 import ./state/speaker { Speaker }
@@ -50,4 +50,32 @@ test "in older work, a cut was the first try and keeps its stars, and hints show
   start_again(tab)
   cut(tab, 0, 0)
   expect doors(tab)[0] == "★★★" and tab.has_text(css("#outcome"), practice_note)
+}
+
+table Attempt | first_stars: Int {
+  miss        | 0
+  lucky_cut   | 2
+  full_job    | 3
+}
+
+fn make_attempt(tab: BrowserTab, attempt: Attempt) {
+  if attempt == :full_job { draw(tab, 2, 3, "rrrrr") }
+  cut(tab, if attempt == :miss { 6 } else { 7 }, 3)
+}
+
+test "after any three tries, the door has shown the best so far, and only the first earned over one" {
+  set_time_limit(120s)
+  attempts = [each(Attempt.all), each(Attempt.all), each(Attempt.all)]
+  tab = open_house(1)
+  var best = 0
+  for earlier_tries, attempt in attempts {
+    make_attempt(tab, attempt)
+    stars = if earlier_tries == 0 { attempt.first_stars } else { min(attempt.first_stars, 1) }
+    best = max(best, stars)
+    door = ["Missed", "★☆☆", "★★☆", "★★★"][best]
+    expect tab.count(css(".earned")) == stars and doors(tab)[0] == door
+
+    start_again(tab)
+    expect doors(tab)[0] == door
+  }
 }
