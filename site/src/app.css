@@ -10,6 +10,7 @@ main {
 .story { grid-area: story; display: grid; gap: 0.25rem }
 .story h2 { font: 700 1.5rem var(--font-heading); color: var(--cream) }
 .story p { margin: 0 }
+.story .practice { color: var(--brass) }
 .story small { margin-left: 0.4rem; font: 0.85rem var(--font-sans); color: var(--muted-foreground); white-space: nowrap }
 
 /* The house is kept short enough for its tools to fit in the window under it. */

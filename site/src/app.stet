@@ -3,6 +3,7 @@ import widgets/shortcuts
 import widgets/toasts
 import widgets/tooltips
 import ./rules/job { Job }
+import ./rules/wording { practice_note }
 import ./state/commands
 import ./state/game
 import ./state/listening
@@ -18,7 +19,11 @@ import ./views/toolbar { Toolbar }
 
 // The one cut is never made without asking, by any route, and nor is a job thrown away.
 claim before game.cut(_) { dialog.confirm returned true }
-claim before Job.apply(_, step) { step is not :cut(_) or dialog.confirm returned true }
+
+claim before Job.apply(_, _, step) {
+  step is not :cut(_) | :start_again or dialog.confirm returned true
+}
+
 claim before game.start_over() { dialog.confirm returned true }
 
 // Only a stroke replaces the drawing without asking.
@@ -26,7 +31,7 @@ claim never uses game.redraw except [sketch.finish_stroke, game.wipe]
 claim before game.wipe() { dialog.confirm returned true }
 
 // Nothing goes round those to write what's saved.
-claim never uses Storage.set except [game.apply, game.start_over, game.go_to, listening.toggle_mute]
+claim never uses Storage.set except [game.apply, game.go_to, listening.toggle_mute]
 
 with Speaker = WebAudio {}
 
@@ -46,6 +51,7 @@ view Page() {
       <section class="story">
         <h2>{game.call_out.name} " " <small>"{game.number} Solder Street"</small></h2>
         <p>{game.call_out.story}</p>
+        if game.work.is_practice() and not game.is_cut { <p class="practice">{practice_note}</p> }
       </section>
       <div class="house">
         <Board/>

@@ -1,5 +1,7 @@
 import test_tabs { css, open_tab }
-import ./helpers { SilentSpeaker, chalked_lengths, drag, draw, hear, move_cursor, open_house }
+import ./helpers {
+  SilentSpeaker, chalked_lengths, cut, drag, draw, hear, move_cursor, open_house, start_again,
+}
 import ./state/speaker { Speaker }
 
 with test_tabs, Speaker = SilentSpeaker {}
@@ -26,6 +28,12 @@ test "the shortcuts do what the handbook says" {
 
 test "the house, the trace and the advice fit a laptop together, and the page fits a phone" {
   tab = open_house(6)
+  is_practice = each(false, true)
+  if is_practice {
+    cut(tab, 1, 0)
+    start_again(tab)
+  }
+
   tab.resize(1280, 720)
   for part in ["#board", ".toolbar", "#trace", "#advice"] {
     box = tab.bounding_box(css(part))

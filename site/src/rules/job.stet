@@ -8,34 +8,59 @@ import ./layout { Layout }
 import ./runs { Run, connected_runs, is_capped }
 import ./verdict { verdict_on }
 
-pub type Job { pub readonly drawing: Layout, pub readonly hints: Size, pub readonly cut: Spot? }
+pub type Stars = Int where 0 <= it <= 3
+
+pub type Job {
+  // These belong to the latest try.
+  pub readonly drawing: Layout,
+  pub readonly hints: Size,
+  pub readonly cut: Spot?,
+  // The most that any try before it earned, or none if it's the first.
+  pub readonly earlier_best: Stars? = none,
+}
+
 pub Job is Json
 
 pub fn Job.new() -> Job { Job { drawing: Layout(), hints: 0, cut: none } }
 
-pub type Step = draw(Layout) | take_hint | cut(Spot)
+// Every try but the first is made after seeing the plumbing.
+pub fn Job.is_practice(self) -> Bool { @earlier_best is not none }
+
+pub type Step = draw(Layout) | take_hint | cut(Spot) | start_again
 
 // This is the only way to change a job.
-pub fn Job.apply(edit self, step: Step) {
-  // There's one cut, and nothing changes after it.
-  claim if old @cut is not none { identical(self, old self) }
+pub fn Job.apply(edit self, house: House, step: Step) {
+  // A door's stars never go down, since `best` is never less than `earlier_best`.
+  claim if (old self).best(house) is some(stars) {
+    identical(self, old self) or (@earlier_best is some(kept) and kept >= stars)
+  }
+
+  // Once the plaster has been off, each later try is practice.
+  claim @is_practice() == ((old self).is_practice() or (old @cut is not none and @cut is none))
+
+  // A try has one cut, and nothing changes after it until the house is started again.
+  claim if old @cut is not none and step is not :start_again { identical(self, old self) }
+  claim if old @cut is not none and step is :start_again {
+    @drawing.pipes.is_empty()
+      and @hints == 0
+      and @cut is none
+      and @best(house) == (old self).best(house)
+  }
+
+  // Until the cut, each other step is taken, and changes nothing else.
   claim if old @cut is none {
     @cut == (if step is :cut(spot) { some(spot) } else { none })
-  }
-
-  claim @hints >= old @hints
-
-  // Until then, each step is taken, and changes nothing else.
-  claim if old @cut is none {
-    @hints == old @hints + (if step is :take_hint { 1 } else { 0 })
+      and @hints == old @hints + (if step is :take_hint { 1 } else { 0 })
       and @drawing == (if step is :draw(drawing) { drawing } else { old @drawing })
+      and @earlier_best == old @earlier_best
   }
 
-  if @cut is not none { return }
+  if (@cut is not none) != (step is :start_again) { return }
   match step {
     :draw(drawing) => @drawing = drawing
     :take_hint => @hints += 1
     :cut(spot) => @cut = spot
+    :start_again => self = Job { ..Job(), earlier_best: @best(house) }
   }
 }
 
@@ -52,7 +77,7 @@ pub fn hint_runs(house: House) -> List<Run> {
 
 pub type Find = cap | live_pipe | nothing
 
-pub data Outcome { find: Find, drawing_matches: Bool, is_unaided: Bool }
+pub data Outcome { find: Find, drawing_matches: Bool, is_unaided: Bool, is_practice: Bool }
 
 // Returns none until the cut is made.
 pub fn Job.outcome(self, house: House) -> Outcome? {
@@ -63,7 +88,9 @@ pub fn Job.outcome(self, house: House) -> Outcome? {
   }
 
   claim if result is some(it) {
-    it.drawing_matches == every_echo_matches(house, @drawing) and it.is_unaided == (@hints == 0)
+    it.drawing_matches == every_echo_matches(house, @drawing)
+      and it.is_unaided == (@hints == 0)
+      and it.is_practice == @is_practice()
   }
 
   spot = try @cut
@@ -77,6 +104,7 @@ pub fn Job.outcome(self, house: House) -> Outcome? {
     },
     drawing_matches: telling_knock(house, @drawing) is none,
     is_unaided: @hints == 0,
+    is_practice: @is_practice(),
   }
 }
 
@@ -87,12 +115,28 @@ pub proof fn cutting_as_advised_wins(house: House, job: Job, knock: Knock, spot:
   claim job.outcome(house) is some(Outcome { find: :cap, drawing_matches: true, .. })
 }
 
-pub fn Outcome.stars(self) -> Int {
+pub fn Outcome.stars(self) -> Stars {
   claim (result > 0) == (@find == :cap)
-  claim 0 <= result <= 3
-  claim (result >= 2) == (@find == :cap and (@drawing_matches or @is_unaided))
-  claim (result == 3) == (@find == :cap and @drawing_matches and @is_unaided)
+  claim if @is_practice {
+    result <= 1
+  } else {
+    (result >= 2) == (@find == :cap and (@drawing_matches or @is_unaided))
+      and (result == 3) == (@find == :cap and @drawing_matches and @is_unaided)
+  }
 
   if @find != :cap { return 0 }
+  if @is_practice { return 1 }
   1 + [@drawing_matches, @is_unaided].count(is_earned => is_earned)
+}
+
+// Returns the most stars that any try has earned, or none if the house has never been cut.
+pub fn Job.best(self, house: House) -> Stars? {
+  claim every stars: Stars {
+    (result is some(best) and best >= stars)
+      == ((@earlier_best is some(earlier) and earlier >= stars)
+        or (@outcome(house) is some(latest) and latest.stars() >= stars))
+  }
+
+  latest = @outcome(house) else return @earlier_best
+  max(latest.stars(), @earlier_best else 0)
 }

@@ -6,7 +6,7 @@ const bakery = call_out(2).house
 
 fn after(steps: [Step]) -> Job {
   var job = Job()
-  for step in steps { job.apply(step) }
+  for step in steps { job.apply(bakery, step) }
   job
 }
 
@@ -19,10 +19,18 @@ expect stars_after([:take_hint, :cut(Spot(4, 5))]) == 1
 expect stars_after([:draw(bakery.plumbing), :cut(Spot(4, 4)), :cut(Spot(4, 5))]) == 0
 expect after([:cut(Spot(4, 4))]).outcome(bakery)?.find == :live_pipe
 expect after([:cut(Spot(0, 0))]).outcome(bakery)?.find == :nothing
+expect stars_after([:cut(Spot(0, 0)), :start_again, :draw(bakery.plumbing), :cut(Spot(4, 5))]) == 1
+expect stars_after([:draw(bakery.plumbing), :start_again, :cut(Spot(4, 5))]) == 3
 expect hint_runs(bakery).map(run => run.meters()) == [3, 5]
 
 test "a job is read back as it was saved" {
-  job = after([:draw(bakery.plumbing), :take_hint, :cut(Spot(4, 5))])
+  job = after([
+    :cut(Spot(0, 0)),
+    :start_again,
+    :draw(bakery.plumbing),
+    :take_hint,
+    :cut(Spot(4, 5)),
+  ])
   expect json.try_decode<Job>(json.encode(job)) == job
 }
 

@@ -1,8 +1,10 @@
-// How knocks and echoes are put into words.
+// How knocks, echoes and rules are put into words.
 import ./comparison { Comparison }
 import ./echoes { Beat }
 import ./fittings { Knock }
 import ./wall { Refusal, Wall }
+
+pub const practice_note = "This try is practice: finding the cap earns one star and no more."
 
 // Returns an echo's size as a percentage of the knock. A faint echo is never shown as nothing.
 pub fn percent(level: F64) -> Text {

@@ -41,8 +41,8 @@ pub live has_hint_left = @work.hints < @all_hints.size
 pub live hinted_runs: List<Run> = @all_hints[..min(@work.hints, @all_hints.size)]
 
 fn apply(step: Step) {
-  here = @number
-  @progress.change(it => it.jobs.get_or_insert(here, Job()).apply(step))
+  (here, visited) = (@number, @house)
+  @progress.change(it => it.jobs.get_or_insert(here, Job()).apply(visited, step))
 }
 
 pub fn redraw(drawing: Layout) {
@@ -68,8 +68,7 @@ pub fn take_hint() { apply(:take_hint) }
 pub fn cut(spot: Spot) { apply(:cut(spot)) }
 
 pub fn start_over() {
-  here = @number
-  @progress.change(it => it.jobs[here] = Job())
+  apply(:start_again)
   @history.clear()
 }
 

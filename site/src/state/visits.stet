@@ -56,9 +56,9 @@ pub action start_over() {
 
   is_sure = await dialog.confirm(
     "Start this house again?",
-    detail: "Your drawing and any stars that you earned here will be gone for good.",
+    detail: "Your drawing will be cleared, and any stars that you've earned are kept. You've seen the plumbing, so the next try is practice: finding the cap earns one star and no more.",
     accept: "Plaster over",
-    decline: "Keep them",
+    decline: "Keep the drawing",
     is_destructive: true,
   )
 

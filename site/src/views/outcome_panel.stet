@@ -2,6 +2,7 @@
 import icons { Icon }
 import ../rules/job { Find, Outcome }
 import ../rules/street { HouseNumber }
+import ../rules/wording { practice_note }
 import ../state/game
 import ../state/visits
 
@@ -13,14 +14,17 @@ pub view OutcomePanel(outcome: Outcome) {
     if is_found {
       <ul>
         <Star is_earned={true} label="Found the cap"/>
-        <Star is_earned={outcome.drawing_matches} label="Matched every echo"/>
-        <Star is_earned={outcome.is_unaided} label="Took no hints"/>
+        if not outcome.is_practice {
+          <Star is_earned={outcome.drawing_matches} label="Matched every echo"/>
+          <Star is_earned={outcome.is_unaided} label="Took no hints"/>
+        }
       </ul>
     } else if game.work.cut is some(cut) {
       <p>
         "The cap was {cut.distance_to(game.house.cap)} m away, counting along rows and columns."
       </p>
     }
+    if outcome.is_practice { <p>{practice_note}</p> }
     <div class="row">
       if HouseNumber.of(game.number + 1) is some(next) {
         <button class="primary" on.click={visits.go_to(next)}>"Next house"</button>

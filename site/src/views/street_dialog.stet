@@ -55,5 +55,5 @@ view HouseButton(number: HouseNumber, on.choose) {
 
 fn stars_at(number: HouseNumber) -> Int? {
   work = try game.jobs.get(number)
-  work.outcome(street.call_out(number).house)?.stars()
+  work.best(street.call_out(number).house)
 }
