@@ -1,0 +1,31 @@
+import test_tabs { BrowserTab, css }
+import ./helpers { cut, draw, open_house, shows_hints, start_again }
+import ./rules/helpers as rules_helpers { path }
+
+with test_tabs
+
+fn open_solved_bakery() -> BrowserTab {
+  tab = open_house(2)
+  draw(tab, 1, 2, "rrrrrrrr")
+  draw(tab, 4, 2, "ddd")
+  tab
+}
+
+test "the first hint asks, and a no shows nothing and costs nothing" {
+  tab = open_solved_bakery()
+  tab.click("Hint")
+  expect shows_hints(tab, [])
+  tab.click("Keep the star")
+  expect shows_hints(tab, [])
+  cut(tab, 4, 5)
+  expect tab.count(css(".earned")) == 3
+}
+
+test "a hint in practice costs no star, so it doesn't ask" {
+  tab = open_house(2)
+  cut(tab, 0, 0)
+  start_again(tab)
+  tab.click("Hint")
+  expect tab.count(css("dialog")) == 0 and shows_hints(tab, [path(1, 2, "rrr")])
+  expect tab.attribute("Hint", "data-tip") == "Shows one real run of pipe."
+}
