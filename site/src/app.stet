@@ -26,10 +26,8 @@ claim before Job.apply(_, _, step) {
 
 claim before game.start_over() { dialog.confirm returned true }
 
-// No star is lost to a hint without a yes.
-claim before Job.apply(work, _, step) {
-  step is not :take_hint or work.hints > 0 or work.is_practice() or dialog.confirm returned true
-}
+// No star is lost to a hint without a yes, since a job refuses such a hint unless it's agreed to.
+claim before Job.apply(_, _, step) { step is not :take_hint(true) or dialog.confirm returned true }
 
 // Only a stroke replaces the drawing without asking.
 claim never uses game.redraw except [sketch.finish_stroke, game.wipe]

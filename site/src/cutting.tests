@@ -61,6 +61,7 @@ test "two tabs get one cut between them" {
 test "hints show the real runs but not the branch, and cost a star" {
   tab = open_house(2)
   tab.click("Hint")
+  tab.click("Show a run")
   expect tab.attribute(css(".hint"), "d") == "M120 240L180 240M180 240L240 240M240 240L300 240"
   tab.click("Hint")
   expect tab.count(css(".hint")) == 2 and tab.is_disabled("Hint")

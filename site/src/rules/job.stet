@@ -26,7 +26,9 @@ pub fn Job.new() -> Job { Job { drawing: Layout(), hints: 0, cut: none } }
 // Every try but the first is made after seeing the plumbing.
 pub fn Job.is_practice(self) -> Bool { @earlier_best is not none }
 
-pub type Step = draw(Layout) | take_hint | cut(Spot) | start_again
+pub fn Job.hint_costs_star(self) -> Bool { @hints == 0 and not @is_practice() }
+
+pub type Step = draw(Layout) | take_hint(is_agreed: Bool) | cut(Spot) | start_again
 
 // This is the only way to change a job.
 pub fn Job.apply(edit self, house: House, step: Step) {
@@ -38,6 +40,9 @@ pub fn Job.apply(edit self, house: House, step: Step) {
   // Once the plaster has been off, each later try is practice.
   claim @is_practice() == ((old self).is_practice() or (old @cut is not none and @cut is none))
 
+  // No star is lost to a hint that wasn't agreed to.
+  claim if old @hints == 0 and @hints > 0 { step is :take_hint(true) or @is_practice() }
+
   // A try has one cut, and nothing changes after it until the house is started again.
   claim if old @cut is not none and step is not :start_again { identical(self, old self) }
   claim if old @cut is not none and step is :start_again {
@@ -48,9 +53,10 @@ pub fn Job.apply(edit self, house: House, step: Step) {
   }
 
   // Until the cut, each other step is taken, and changes nothing else.
+  spec is_hinted = step is :take_hint(is_agreed) and (is_agreed or not (old self).hint_costs_star())
   claim if old @cut is none {
     @cut == (if step is :cut(spot) { some(spot) } else { none })
-      and @hints == old @hints + (if step is :take_hint { 1 } else { 0 })
+      and @hints == old @hints + (if is_hinted { 1 } else { 0 })
       and @drawing == (if step is :draw(drawing) { drawing } else { old @drawing })
       and @earlier_best == old @earlier_best
   }
@@ -58,7 +64,7 @@ pub fn Job.apply(edit self, house: House, step: Step) {
   if (@cut is not none) != (step is :start_again) { return }
   match step {
     :draw(drawing) => @drawing = drawing
-    :take_hint => @hints += 1
+    :take_hint(is_agreed) => if is_agreed or not @hint_costs_star() { @hints += 1 }
     :cut(spot) => @cut = spot
     :start_again => self = Job { ..Job(), earlier_best: @best(house) }
   }

@@ -15,7 +15,8 @@ fn stars_after(steps: [Step]) -> Int? { after(steps).outcome(bakery)?.stars() }
 expect stars_after([:draw(bakery.plumbing)]) is none
 expect stars_after([:draw(bakery.plumbing), :cut(Spot(4, 5))]) == 3
 expect stars_after([:cut(Spot(4, 5)), :draw(bakery.plumbing)]) == 2
-expect stars_after([:take_hint, :cut(Spot(4, 5))]) == 1
+expect stars_after([:take_hint(true), :cut(Spot(4, 5))]) == 1
+expect stars_after([:take_hint(false), :cut(Spot(4, 5))]) == 2
 expect stars_after([:draw(bakery.plumbing), :cut(Spot(4, 4)), :cut(Spot(4, 5))]) == 0
 expect after([:cut(Spot(4, 4))]).outcome(bakery)?.find == :live_pipe
 expect after([:cut(Spot(0, 0))]).outcome(bakery)?.find == :nothing
@@ -28,7 +29,7 @@ test "a job is read back as it was saved" {
     :cut(Spot(0, 0)),
     :start_again,
     :draw(bakery.plumbing),
-    :take_hint,
+    :take_hint(true),
     :cut(Spot(4, 5)),
   ])
   expect json.try_decode<Job>(json.encode(job)) == job

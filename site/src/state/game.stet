@@ -63,7 +63,7 @@ pub fn redo_drawing() {
   if @history.redo(edit drawing) { apply(:draw(drawing)) }
 }
 
-pub fn take_hint() { apply(:take_hint) }
+pub fn take_hint(is_agreed: Bool) { apply(:take_hint(is_agreed)) }
 
 pub fn cut(spot: Spot) { apply(:cut(spot)) }
 

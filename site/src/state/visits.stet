@@ -30,6 +30,25 @@ pub action wipe() {
   }
 }
 
+pub action take_hint() {
+  skip if running
+
+  var is_agreed = false
+  if game.work.hint_costs_star() {
+    is_agreed = await dialog.confirm(
+      "Take a hint?",
+      detail: "It shows one real run of pipe, and costs a star. Any more hints on this try are free.",
+      accept: "Show a run",
+      decline: "Keep the star",
+      is_destructive: true,
+    )
+
+    if not is_agreed { return }
+  }
+
+  game.take_hint(is_agreed)
+}
+
 pub action cut_at(spot: Spot) {
   skip if running
 

@@ -43,9 +43,15 @@ pub view Toolbar() {
     <button
       class="ghost end"
       aria-label="Hint"
-      data-tip="Shows one real run of pipe. Taking any hints costs a star."
+      data-tip={
+        if game.work.hint_costs_star() {
+          "Shows one real run of pipe. Taking any hints costs a star."
+        } else {
+          "Shows one real run of pipe."
+        }
+      }
       disabled={not game.has_hint_left}
-      on.click={game.take_hint()}
+      on.click={visits.take_hint()}
     >
       <Icon name={icons.lightbulb}/><span class="wide-only">"Hint"</span>
     </button>
