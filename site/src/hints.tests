@@ -4,6 +4,8 @@ import ./rules/helpers as rules_helpers { path }
 
 with test_tabs
 
+const nothing_new = "Your drawing has all that hints can show."
+
 fn open_solved_bakery() -> BrowserTab {
   tab = open_house(2)
   draw(tab, 1, 2, "rrrrrrrr")
@@ -28,4 +30,30 @@ test "a hint in practice costs no star, so it doesn't ask" {
   tab.click("Hint")
   expect tab.count(css("dialog")) == 0 and shows_hints(tab, [path(1, 2, "rrr")])
   expect tab.attribute("Hint", "data-tip") == "Shows one real run of pipe."
+}
+
+test "a hint passes over a run that's chalked, and stays as it is when the chalk goes" {
+  (first, second) = (path(0, 0, "ddd"), path(0, 3, "rr"))
+  tab = open_house(6)
+  draw(tab, 0, 0, "ddd")
+  tab.click("Hint")
+  tab.click("Show a run")
+  expect shows_hints(tab, [second]) and not tab.is_visible(nothing_new)
+
+  tab.click("Erase")
+  draw(tab, 0, 0, "ddd")
+  tab.reload()
+  expect tab.count(css(".length")) == 0 and shows_hints(tab, [second])
+  tab.click("Hint")
+  expect tab.count(css("dialog")) == 0 and shows_hints(tab, [first, second])
+}
+
+test "if every run is chalked, a hint shows the first, says so, and still costs its star" {
+  tab = open_solved_bakery()
+  tab.click("Hint")
+  expect not tab.is_visible(nothing_new)
+  tab.click("Show a run")
+  expect shows_hints(tab, [path(1, 2, "rrr")]) and tab.is_visible(nothing_new)
+  cut(tab, 4, 5)
+  expect tab.texts(css(".earned")) == ["Found the cap", "Matched every echo"]
 }
