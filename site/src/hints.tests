@@ -1,6 +1,8 @@
-import test_tabs { BrowserTab, css }
+import json
+import test_tabs { BrowserTab, css, wait }
 import ./helpers { cut, draw, open_house, shows_hints, start_again }
-import ./rules/helpers as rules_helpers { path }
+import ./rules/grid { Spot }
+import ./rules/helpers as rules_helpers { laid, path }
 
 with test_tabs
 
@@ -56,4 +58,45 @@ test "if every run is chalked, a hint shows the first, says so, and still costs 
   expect shows_hints(tab, [path(1, 2, "rrr")]) and tab.is_visible(nothing_new)
   cut(tab, 4, 5)
   expect tab.texts(css(".earned")) == ["Found the cap", "Matched every echo"]
+}
+
+// These are all of the Laundry's runs but its capped branch, in the order of the hints.
+const laundry_runs = [
+  path(0, 3, "rrr"), path(3, 3, "rrr"), path(6, 3, "r"), path(7, 3, "uu"), path(7, 3, "rrd"),
+]
+
+test "whichever runs are chalked, the button asks the same, and the hints show the others first" {
+  set_time_limit(120s)
+  var chalked = List<List<Spot>>(), others = List<List<Spot>>()
+  for run in laundry_runs {
+    if each(true, false) { chalked.push(run) } else { others.push(run) }
+  }
+
+  // Each of the others lacks just its last meter.
+  drawing = laid(chalked + others.map(run => run[..run.size - 1].list()))
+  tab = open_house(4)
+  tab.store(
+    :unsent,
+    "knock-on-the-pipes.work",
+    "\{\"jobs\": [[4, \{\"hints\": 0, \"drawing\": {json.encode(drawing)}}]]}",
+  )
+
+  expect tab.attribute("Hint", "data-tip")
+    == "Shows one real run of pipe. Taking any hints costs a star."
+
+  in_order = others + chalked
+  for taken in 1..=in_order.size {
+    tab.click("Hint")
+    if taken == 1 {
+      expect tab.texts(css("dialog p"))
+        == ["It shows one real run of pipe, and costs a star. Any more hints on this try are free."]
+      tab.click("Show a run")
+    }
+
+    expect shows_hints(tab, in_order[..taken])
+    expect tab.is_visible(nothing_new) == (taken > others.size)
+    wait(1m)
+  }
+
+  expect tab.is_disabled("Hint")
 }
