@@ -100,3 +100,28 @@ test "whichever runs are chalked, the button asks the same, and the hints show t
 
   expect tab.is_disabled("Hint")
 }
+
+test "after older hints, which were only counted, the next one passes over those too" {
+  tab = open_house(4)
+  tab.store(
+    :unsent,
+    "knock-on-the-pipes.work",
+    `{"last_visited": 4, "jobs": [[4, {"hints": 2, "drawing": []}]]}`,
+  )
+  draw(tab, 6, 3, "r")
+  tab.click("Hint")
+  tab.reload()
+  expect shows_hints(tab, [laundry_runs[0], laundry_runs[1], laundry_runs[3]])
+
+  cut(tab, 0, 0)
+  start_again(tab)
+  expect shows_hints(tab, [])
+}
+
+test "a late yes to a hint changes nothing once another tab has made the cut" {
+  (first, second) = (open_house(2), open_solved_bakery())
+  first.click("Hint")
+  cut(second, 4, 5)
+  first.click("Show a run")
+  expect first.count(css(".earned")) == 3 and not first.is_visible(nothing_new)
+}

@@ -4,7 +4,7 @@ import ./comparison { every_echo_matches, telling_knock }
 import ./fittings { Knock }
 import ./grid { Spot }
 import ./house { House }
-import ./layout { Layout }
+import ./layout { Layout, pipes_along }
 import ./runs { Run, connected_runs, is_capped }
 import ./verdict { verdict_on }
 
@@ -14,6 +14,9 @@ pub type Job {
   // These belong to the latest try.
   pub readonly drawing: Layout,
   pub readonly hints: Size,
+  // What each hint showed, as a place in `hint_runs`. Older work only counted its hints, and those
+  // showed the first runs.
+  pub readonly picked: List<Size> = [],
   pub readonly cut: Spot?,
   // The most that any try before it earned, or none if it's the first.
   pub readonly earlier_best: Stars? = none,
@@ -48,15 +51,21 @@ pub fn Job.apply(edit self, house: House, step: Step) {
   claim if old @cut is not none and step is :start_again {
     @drawing.pipes.is_empty()
       and @hints == 0
+      and @picked.is_empty()
       and @cut is none
       and @best(house) == (old self).best(house)
   }
 
   // Until the cut, each other step is taken, and changes nothing else.
-  spec is_hinted = step is :take_hint(is_agreed) and (is_agreed or not (old self).hint_costs_star())
+  spec is_allowed =
+    step is :take_hint(is_agreed) and (is_agreed or not (old self).hint_costs_star())
+  spec shown = if is_allowed { (old self).next_hint(house)?.place } else { none }
   claim if old @cut is none {
     @cut == (if step is :cut(spot) { some(spot) } else { none })
-      and @hints == old @hints + (if is_hinted { 1 } else { 0 })
+      and @hints == old @hints + (if shown is none { 0 } else { 1 })
+      and (every place: Size {
+        @has_shown(place) == ((old self).has_shown(place) or shown == place)
+      })
       and @drawing == (if step is :draw(drawing) { drawing } else { old @drawing })
       and @earlier_best == old @earlier_best
   }
@@ -64,7 +73,12 @@ pub fn Job.apply(edit self, house: House, step: Step) {
   if (@cut is not none) != (step is :start_again) { return }
   match step {
     :draw(drawing) => @drawing = drawing
-    :take_hint(is_agreed) => if is_agreed or not @hint_costs_star() { @hints += 1 }
+    :take_hint(is_agreed) => {
+      if @hint_costs_star() and not is_agreed { return }
+      hint = @next_hint(house) else return
+      @hints += 1
+      @picked.push(hint.place)
+    }
     :cut(spot) => @cut = spot
     :start_again => self = Job { ..Job(), earlier_best: @best(house) }
   }
@@ -79,6 +93,62 @@ pub fn hint_runs(house: House) -> List<Run> {
   }
 
   connected_runs(house.wall, house.plumbing).filter(run => not run.spots.has(house.cap))
+}
+
+fn Job.has_shown(self, place: Size) -> Bool { place < @hints - @picked.size or @picked.has(place) }
+
+pub fn Job.shown_runs(self, house: House) -> List<Run> {
+  claim every run in result { not run.spots.has(house.cap) }
+  claim every run: Run {
+    result.has(run) == (any place, other in hint_runs(house) { other == run and @has_shown(place) })
+  }
+
+  var shown = List<Run>()
+  for place, run in hint_runs(house) {
+    if @has_shown(place) { shown.push(run) }
+  }
+
+  shown
+}
+
+fn is_chalked(run: Run, drawing: Layout) -> Bool {
+  pipes_along(run.spots).all(pipe => drawing.pipes.has(pipe))
+}
+
+pub data Hint { place: Size, is_chalked: Bool }
+
+// Returns the first run that's neither shown nor chalked, or else the first that isn't shown.
+pub fn Job.next_hint(self, house: House) -> Hint? {
+  spec runs = hint_runs(house)
+
+  // Whether there's a hint to take doesn't depend on the drawing.
+  claim (result is none) == (every place in 0..runs.size { @has_shown(place) })
+  claim if result is some(hint) {
+    hint.place < runs.size
+      and not @has_shown(hint.place)
+      and hint.is_chalked == is_chalked(runs[hint.place], @drawing)
+  }
+
+  // It passes over only runs that are chalked, and settles for a chalked one only if all are.
+  claim if result is some(hint) {
+    every place, run in runs {
+      @has_shown(place)
+        or (if hint.is_chalked {
+          place >= hint.place and is_chalked(run, @drawing)
+        } else {
+          place >= hint.place or is_chalked(run, @drawing)
+        })
+    }
+  }
+
+  var fallback: Hint? = none
+  for place, run in hint_runs(house) {
+    if @has_shown(place) { continue }
+    if not is_chalked(run, @drawing) { return Hint { place, is_chalked: false } }
+    if fallback is none { fallback = Hint { place, is_chalked: true } }
+  }
+
+  fallback
 }
 
 pub type Find = cap | live_pipe | nothing

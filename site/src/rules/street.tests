@@ -22,7 +22,7 @@ test "every house on the street is fair, and has just one cap" {
 
 fn spelled(spots: [Spot]) -> Text { spots.map(spot => "{spot.column},{spot.row}").join(" ") }
 
-// Everything that saved work relies on. A job saves only how many hints were taken, so their order
+// Everything that saved work relies on. A job saves its hints by their places, so their order
 // matters, though the order of the pipes doesn't.
 fn survey(house: House) -> Text {
   [

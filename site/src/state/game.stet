@@ -3,9 +3,8 @@ import json { Json }
 import storage
 import extra/undo
 import ../rules/grid { Spot }
-import ../rules/job { Job, Step, hint_runs }
+import ../rules/job { Job, Step }
 import ../rules/layout { Layout }
-import ../rules/runs { Run }
 import ../rules/street { HouseNumber }
 
 data Progress { last_visited: HouseNumber = 1, jobs: Map<Int, Job> = Map() }
@@ -36,9 +35,8 @@ pub live work = @jobs.get(@number) else Job()
 pub live is_cut = @work.cut is not none
 pub live outcome = @work.outcome(@house)
 
-live all_hints = hint_runs(@house)
-pub live has_hint_left = @work.hints < @all_hints.size
-pub live hinted_runs: List<Run> = @all_hints[..min(@work.hints, @all_hints.size)]
+pub live next_hint = @work.next_hint(@house)
+pub live hinted_runs = @work.shown_runs(@house)
 
 fn apply(step: Step) {
   (here, visited) = (@number, @house)

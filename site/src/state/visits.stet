@@ -46,7 +46,13 @@ pub action take_hint() {
     if not is_agreed { return }
   }
 
+  // Another tab may have made the cut meanwhile, or taken the last hint.
+  if game.is_cut { return }
+  hint = game.next_hint else return
   game.take_hint(is_agreed)
+  if hint.is_chalked {
+    toasts.show("Your drawing has all that hints can show.", duration: 8s)
+  }
 }
 
 pub action cut_at(spot: Spot) {

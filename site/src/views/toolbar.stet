@@ -50,7 +50,7 @@ pub view Toolbar() {
           "Shows one real run of pipe."
         }
       }
-      disabled={not game.has_hint_left}
+      disabled={game.next_hint is none}
       on.click={visits.take_hint()}
     >
       <Icon name={icons.lightbulb}/><span class="wide-only">"Hint"</span>
