@@ -1,4 +1,4 @@
-import test_tabs { wait }
+import test_tabs { TabStorageArea, open_tab, wait }
 import ./helpers { chalked_lengths, draw, open_house }
 
 with test_tabs
@@ -23,4 +23,41 @@ test "saved work that's cut short is set aside, with a message that stays until 
   tab.reload()
   expect chalked_lengths(tab) == ["2"] and not tab.is_visible(unreadable)
   expect tab.stored(:unsent, "{work_key}.unread") == half
+}
+
+test "the message is for just the work that can't be read, whichever version saved it" {
+  (area, key) =
+    each((TabStorageArea.local, "knock-on-the-pipes"), (TabStorageArea.unsent, work_key))
+  (text, is_readable) = each(
+    (`{}`, true),
+    (`{"jobs": [[1, {"hints": 0, "drawing": []}]]}`, true),
+    (`{"jobs": [[1, {"hints": 0, "dra`, false),
+    (`{"jobs": [[1, {"hints": -1, "drawing": []}]]}`, false),
+    (`{"last_visited": 1000}`, false),
+    (`null`, false),
+    ("", false),
+  )
+
+  tab = open_tab("/")
+  expect not tab.is_visible(unreadable)
+  tab.store(area, key, text, is_heard: false)
+  tab.reload()
+  expect tab.is_visible(unreadable) == not is_readable
+
+  // Playing on doesn't dismiss it, but it isn't shown again once there's new work to read.
+  draw(tab, 2, 3, "rr")
+  expect tab.is_visible(unreadable) == not is_readable
+  tab.reload()
+  expect chalked_lengths(tab) == ["2"] and not tab.is_visible(unreadable)
+  if not is_readable {
+    expect tab.stored(area, if area == :local { key } else { "{key}.unread" }) == text
+  }
+}
+
+test "the message also comes if the work is spoiled while the page is open" {
+  tab = open_house(1)
+  draw(tab, 2, 3, "rr")
+  expect not tab.is_visible(unreadable)
+  tab.store(:unsent, work_key, `{"jobs": [[1,`)
+  expect tab.is_visible(unreadable)
 }
