@@ -2,6 +2,7 @@
 import json { Json }
 import storage
 import extra/undo
+import widgets/toasts
 import ../rules/grid { Spot }
 import ../rules/job { Job, Step }
 import ../rules/layout { Layout }
@@ -23,6 +24,20 @@ live progress = storage.slot(
   area: :unsent,
   on.outside_change: @history.clear(),
 )
+
+// What an earlier version saved matters only until there's newer work.
+live is_unreadable =
+  @progress.is_unreadable or (@progress.found is none and @earlier_progress.is_unreadable)
+
+task report_unreadable_work {
+  run while @is_unreadable
+
+  toasts.show(
+    "Your saved work couldn't be read. It has been set aside, and you can play on.",
+    kind: :error,
+    duration: 0s,
+  )
+}
 
 // This doesn't follow what's saved, so two tabs can be at different houses.
 pub var number: HouseNumber = @progress.value.last_visited
