@@ -1,5 +1,7 @@
 import test_tabs { TabStorageArea, css, open_tab }
-import ./helpers { SilentSpeaker, chalked_lengths, cut, draw, open_house }
+import ./helpers {
+  SilentSpeaker, call_at, chalked_lengths, cut, doors, draw, open_house, start_again,
+}
 import ./state/speaker { Speaker }
 
 with test_tabs, Speaker = SilentSpeaker {}
@@ -13,6 +15,20 @@ test "each house keeps its result" {
   expect tab.texts(css(".story h2")) == ["The Old Bakery 2 Solder Street"]
   tab.click("Houses")
   expect tab.texts(css(".door small"))[..3] == ["★★☆", "Missed", "To do"]
+}
+
+test "starting one house again leaves the others' stars and drawings" {
+  tab = open_house(1)
+  cut(tab, 7, 3)
+  call_at(tab, 3)
+  draw(tab, 3, 0, "rr")
+  call_at(tab, 2)
+  cut(tab, 0, 0)
+  start_again(tab)
+  tab.reload()
+  expect doors(tab)[..3] == ["★★☆", "Missed", "To do"]
+  call_at(tab, 3)
+  expect chalked_lengths(tab) == ["2"]
 }
 
 test "leaving in the middle of a knock takes nothing along, and the drawing waits" {

@@ -1,20 +1,17 @@
 // The house that's being visited, and the work on every house, which the browser keeps.
-import json { Json }
 import storage
 import extra/undo
 import widgets/toasts
 import ../rules/grid { Spot }
 import ../rules/job { Job, Step }
 import ../rules/layout { Layout }
+import ../rules/progress { Progress }
 import ../rules/street { HouseNumber }
-
-data Progress { last_visited: HouseNumber = 1, jobs: Map<Int, Job> = Map() }
-Progress is Json
 
 pub var history = undo.History<Layout>.new()
 
 // Earlier versions of the page saved here. It's only read, as the starting point for `progress`.
-live earlier_progress = storage.slot("knock-on-the-pipes", Progress {})
+live earlier_progress = storage.slot("knock-on-the-pipes", Progress())
 
 // The area `:unsent` is the one that outlasts a crash. Undo is forgotten when another tab saves, so
 // that it can't erase that tab's work.
@@ -55,7 +52,7 @@ pub live hinted_runs = @work.shown_runs(@house)
 
 fn apply(step: Step) {
   (here, visited) = (@number, @house)
-  @progress.change(it => it.jobs.get_or_insert(here, Job()).apply(visited, step))
+  @progress.change(it => it.apply(here, visited, step))
 }
 
 pub fn redraw(drawing: Layout) {
@@ -87,6 +84,6 @@ pub fn start_over() {
 
 pub fn go_to(chosen: HouseNumber) {
   @number = chosen
-  @progress.change(it => it.last_visited = chosen)
+  @progress.change(it => it.go_to(chosen))
   @history.clear()
 }
