@@ -17,21 +17,23 @@ import ./views/masthead { Masthead }
 import ./views/outcome_panel { OutcomePanel }
 import ./views/toolbar { Toolbar }
 
-// The one cut is never made without asking, by any route, and nor is a job thrown away.
-claim before game.cut(_) { dialog.confirm returned true }
-
+// By any route, each step that costs something needs a yes to its own question. A job refuses a
+// hint that would cost a star unless it's agreed to.
 claim before Job.apply(_, _, step) {
-  step is not :cut(_) | :start_again or dialog.confirm returned true
+  match step {
+    :cut(_) => dialog.confirm(title: "Cut the wall here?") returned true
+    :start_again => dialog.confirm(title: "Start this house again?") returned true
+    :take_hint(true) => dialog.confirm(title: "Take a hint?") returned true
+    :take_hint(false) | :draw(_) => true
+  }
 }
 
+claim before game.cut(_) { dialog.confirm returned true }
 claim before game.start_over() { dialog.confirm returned true }
-
-// No star is lost to a hint without a yes, since a job refuses such a hint unless it's agreed to.
-claim before Job.apply(_, _, step) { step is not :take_hint(true) or dialog.confirm returned true }
 
 // Only a stroke replaces the drawing without asking.
 claim never uses game.redraw except [sketch.finish_stroke, game.wipe]
-claim before game.wipe() { dialog.confirm returned true }
+claim before game.wipe() { dialog.confirm(title: "Wipe the wall?") returned true }
 
 // Nothing goes round those to write what's saved.
 claim never uses Storage.set except [game.apply, game.go_to, listening.toggle_mute]
