@@ -39,3 +39,6 @@ dialog { background: var(--panel) }
 /* The question about a cut stays clear of the mark that it's asking about. */
 dialog.confirm { margin-block: auto 1rem }
 dialog.confirm::backdrop { background: #00000030 }
+
+/* A notice moves to the top meanwhile, since on a phone it would cover the answers. */
+:root:has(dialog.confirm) .toasts { --toasts-inset: 1rem 1rem auto auto }

@@ -1,5 +1,5 @@
-import test_tabs { TabStorageArea, open_tab, wait }
-import ./helpers { chalked_lengths, draw, open_house }
+import test_tabs { TabStorageArea, css, open_tab, wait }
+import ./helpers { aim_saw, chalked_lengths, draw, open_house }
 
 with test_tabs
 
@@ -60,4 +60,15 @@ test "the message also comes if the work is spoiled while the page is open" {
   expect not tab.is_visible(unreadable)
   tab.store(:unsent, work_key, `{"jobs": [[1,`)
   expect tab.is_visible(unreadable)
+}
+
+test "the message doesn't cover a question, on a phone either way up" {
+  set_time_limit(120s)
+  (width, height) = each((360, 700), (844, 390))
+  tab = open_house(1000)
+  tab.resize(width, height)
+  aim_saw(tab, 7, 3)
+  message = tab.bounding_box(css("[data-kind=error]"))
+  expect 0.0 <= message.y and message.y + message.height <= F64(height)
+  expect not message.overlaps(tab.bounding_box(css("dialog")))
 }
