@@ -70,6 +70,7 @@ pub fn Job.apply(edit self, house: House, step: Step) {
       and @earlier_best == old @earlier_best
   }
 
+  // Starting again is the one step that comes after the cut, and never before it.
   if (@cut is not none) != (step is :start_again) { return }
   match step {
     :draw(drawing) => @drawing = drawing
