@@ -7,6 +7,7 @@ import ./rules/helpers as rules_helpers { laid, path }
 with test_tabs
 
 const nothing_new = "Your drawing has all that hints can show."
+const already_chalked = "The run that this hint shows is already chalked."
 
 fn open_solved_bakery() -> BrowserTab {
   tab = open_house(2)
@@ -60,6 +61,17 @@ test "if every run is chalked, a hint shows the first, says so, and still costs 
   expect tab.texts(css(".earned")) == ["Found the cap", "Matched every echo"]
 }
 
+test "a drawing hasn't all that hints can show while an earlier hint's run is unchalked" {
+  tab = open_house(2)
+  draw(tab, 4, 2, "rrrrr")
+  tab.click("Hint")
+  tab.click("Show a run")
+  expect not tab.is_visible(already_chalked)
+  tab.click("Hint")
+  expect shows_hints(tab, [path(1, 2, "rrr"), path(4, 2, "rrrrr")])
+  expect tab.is_visible(already_chalked) and not tab.is_visible(nothing_new)
+}
+
 // These are all of the Laundry's runs but its capped branch, in the order of the hints.
 const laundry_runs = [
   path(0, 3, "rrr"), path(3, 3, "rrr"), path(6, 3, "r"), path(7, 3, "uu"), path(7, 3, "rrd"),
@@ -94,7 +106,8 @@ test "whichever runs are chalked, the button asks the same, and the hints show t
     }
 
     expect shows_hints(tab, in_order[..taken])
-    expect tab.is_visible(nothing_new) == (taken > others.size)
+    expect tab.is_visible(nothing_new) == others.is_empty()
+    expect tab.is_visible(already_chalked) == (taken > others.size and not others.is_empty())
     wait(1m)
   }
 

@@ -152,6 +152,16 @@ pub fn Job.next_hint(self, house: House) -> Hint? {
   fallback
 }
 
+// Whether every run that hints can show is chalked, shown or not.
+pub fn Job.has_all_that_hints_show(self, house: House) -> Bool {
+  claim result == (every run in hint_runs(house) { is_chalked(run, @drawing) })
+
+  // It's never said while a hint could show something new.
+  claim if result and @next_hint(house) is some(hint) { hint.is_chalked }
+
+  hint_runs(house).all(run => is_chalked(run, @drawing))
+}
+
 pub type Find = cap | live_pipe | nothing
 
 pub data Outcome { find: Find, drawing_matches: Bool, is_unaided: Bool, is_practice: Bool }

@@ -50,8 +50,10 @@ pub action take_hint() {
   if game.is_cut { return }
   hint = game.next_hint else return
   game.take_hint(is_agreed)
-  if hint.is_chalked {
+  if game.work.has_all_that_hints_show(game.house) {
     toasts.show("Your drawing has all that hints can show.", duration: 8s)
+  } else if hint.is_chalked {
+    toasts.show("The run that this hint shows is already chalked.", duration: 8s)
   }
 }
 
