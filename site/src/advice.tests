@@ -100,3 +100,13 @@ test "a branch that's too long isn't blamed only on an open end at the cap's dis
   expect title(tab) == "The first difference is at beat 18"
   expect says(tab, "look for a cap")
 }
+
+test "a pipe that just stops is called a dead end, and never loose" {
+  tab = open_house(2)
+  hear(tab, "Knock on A")
+  draw(tab, 1, 2, "rr")
+  expect says(tab, "Your pipe stops 2 m from A, and a dead end answers like a cap.")
+  expect tab.has_text(css(".tip"), "a dead end is a cap")
+  tab.click("How to play")
+  expect not tab.has_text(css("body"), "loose")
+}

@@ -146,7 +146,7 @@ fn first_cause_text(cause: Cause, there: Str, cap: Str) -> Text {
     :stray_tee => "You've drawn a tee {there}, and it may not belong there."
     :early_end => "You reach an open end {there}, which may be too soon."
     :missing_cap => "Look for {cap} {there}, counting along the pipes."
-    :stray_cap => "Your pipe stops {there}, so it answers like a cap. If it isn't one, carry it on or branch it."
+    :stray_cap => "Your pipe stops {there}, and a dead end answers like a cap. If it isn't one, carry it on or branch it."
     :early_valve => "You reach a shut valve {there}, which may be too soon."
     :missing_dip => "Look for a tee or an open end {there}, counting along the pipes."
   }

@@ -67,7 +67,7 @@ pub view Toolbar() {
 }
 
 table tip_for(tool: sketch.Tool) -> Str {
-  :chalk => "Drag from dot to dot to chalk a pipe. The dots are 1 m apart, and a loose end is a cap."
+  :chalk => "Drag from dot to dot to chalk a pipe. The dots are 1 m apart, and a dead end is a cap."
   :cloth => "Drag along a chalk line, or tap it between two dots, to rub it out."
   :saw   => "Tap the dot where you think the cap is."
 }
