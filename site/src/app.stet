@@ -6,6 +6,7 @@ import ./rules/job { Job }
 import ./rules/wording { practice_note }
 import ./state/commands
 import ./state/game
+import ./state/knocks
 import ./state/listening
 import ./state/sketch
 import ./state/speaker { Speaker, WebAudio }
@@ -35,8 +36,9 @@ claim before game.start_over() { dialog.confirm returned true }
 claim never uses game.redraw except [sketch.finish_stroke, game.wipe]
 claim before game.wipe() { dialog.confirm(title: "Wipe the wall?") returned true }
 
-// Nothing goes round those to write what's saved.
-claim never uses Storage.set except [game.apply, game.go_to, listening.toggle_mute]
+// Nothing goes round those to write what's saved. Only knocks are kept in files.
+claim never uses Storage.set except [game.apply, game.go_to, listening.toggle_mute, Storage.set_file]
+claim never uses knocks.enter except [listening.play]
 
 with Speaker = WebAudio {}
 

@@ -1,5 +1,5 @@
 import test_tabs { css, wait }
-import ./helpers { SilentSpeaker, cut, draw, open_house, spikes }
+import ./helpers { SilentSpeaker, call_at, cut, draw, open_house, spikes, start_again }
 import ./state/speaker { Speaker }
 
 with test_tabs, Speaker = SilentSpeaker {}
@@ -102,4 +102,25 @@ test "each echo is written on the trace just as its pulse reaches the knocked en
   }
 
   expect written > 5
+}
+
+test "a knock that's been struck is never waited for again, even if it was cut short" {
+  tab = open_house(2)
+  tab.click("Knock on A")
+  match each("reload", "leave", "plaster over") {
+    "reload" => tab.reload()
+    "leave" => for number in [3, 2] { call_at(tab, number) }
+    else => {
+      cut(tab, 0, 0)
+      start_again(tab)
+    }
+  }
+
+  tab.click("Knock on A")
+  expect spikes(tab, "wall").size > 4
+  tab.click("Knock on B")
+  expect spikes(tab, "wall") == []
+  call_at(tab, 3)
+  tab.click("Knock on A")
+  expect spikes(tab, "wall") == []
 }

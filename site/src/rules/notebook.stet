@@ -7,6 +7,7 @@ import ./echoes { Beat, Trace, echo, last_beat, trace_of }
 import ./fittings { Knock }
 import ./house { House }
 import ./layout { Layout }
+import ./street { HouseNumber }
 import ./wall { Wall }
 
 // Returns every knock, by end, and then by no valve shut, 1, 2 and both.
@@ -14,6 +15,16 @@ pub fn knocks_in_order(wall: Wall) -> List<Knock> {
   claim every knock: Knock { result.has(knock) == wall.all_knocks().has(knock) }
 
   wall.ends.flat_map(end => wall.all_knocks().filter(knock => knock.at == end))
+}
+
+// Returns the name that a struck knock is saved under, such as "6/A12". Changing these would empty
+// people's notebooks.
+pub fn saved_name(number: HouseNumber, wall: Wall, knock: Knock) -> Text {
+  // It starts with its house's number, so a knock can't be entered in another house's notebook.
+  claim result.cut('/').0.to_int() == number
+
+  valves = knock.shut_valves.map(valve => wall.name_of(valve)).join("")
+  "{number}/{wall.name_of(knock.at)}{valves}"
 }
 
 // How the wall answered a knock.

@@ -36,3 +36,8 @@ test "what's behind a shut valve makes no difference to the notebook until it's 
   expect book_of(near, [shut], drawing) == book_of(far, [shut], drawing)
   expect book_of(near, [open, shut], drawing) != book_of(far, [open, shut], drawing)
 }
+
+test "the names that knocks are saved under never change" {
+  expect knocks_in_order(organists.wall)[3..8].map(knock => saved_name(6, organists.wall, knock))
+    == ["6/A12", "6/B", "6/B1", "6/B2", "6/B12"]
+}

@@ -7,6 +7,7 @@ import ../rules/grid { Spot }
 import ../rules/sound { beat_milliseconds }
 import ../rules/verdict { Verdict, verdict_on }
 import ./game
+import ./knocks
 import ./sketch
 import ./speaker { Speaker }
 
@@ -22,8 +23,8 @@ pub var playhead: F64? = none
 // The beat that the player is pointing at on the trace.
 pub var inspected: Beat? = none
 
-var knocks_tried = Set<Knock>()
-var is_first_hearing = false
+// The knock that's sounding, if it has never been heard before.
+pub var first_hearing: Knock? = none
 
 live muted = storage.slot("knock-on-the-pipes.muted", false)
 
@@ -32,7 +33,7 @@ pub live knock = @end.map(spot => game.wall.knock(spot, @shut_valves))
 pub live traces = @knock.map(it => compare(game.house, sketch.drawing, it))
 
 // A trace is written as it's first heard. After that, all of it stays in view.
-pub live heard_until: Int = if @is_first_hearing and @playhead is some(beats) {
+pub live heard_until: Int = if @first_hearing is not none and @playhead is some(beats) {
   beats.floor().to_int_clamped(0, last_beat)
 } else {
   last_beat
@@ -82,7 +83,7 @@ pub fn forget() {
   @shut_valves = []
   @playhead = none
   @inspected = none
-  @knocks_tried = Set()
+  @first_hearing = none
 }
 
 pub fn toggle_mute() {
@@ -94,8 +95,8 @@ pub action play(chosen: Source) {
   restart if running
 
   struck = @knock else return
-  @is_first_hearing = not @knocks_tried.has(struck)
-  @knocks_tried.add(struck)
+  @first_hearing = if knocks.struck.has(struck) { none } else { struck }
+  if @first_hearing is not none { knocks.enter(struck) }
   @source = chosen
   if not @is_muted and @traces is some(traces) {
     Speaker.play(if chosen == :wall { traces.wall } else { traces.drawing })
@@ -110,4 +111,5 @@ pub action play(chosen: Source) {
   }
 
   @playhead = none
+  @first_hearing = none
 }
