@@ -15,6 +15,7 @@ import ./views/board { Board }
 import ./views/echo_panel { EchoPanel }
 import ./views/handbook { CribSheet }
 import ./views/masthead { Masthead }
+import ./views/notebook_panel { NotebookPanel, Tally }
 import ./views/outcome_panel { OutcomePanel }
 import ./views/toolbar { Toolbar }
 
@@ -68,6 +69,7 @@ view Page() {
       <div class="bench">
         <EchoPanel/>
         if game.is_cut { <Afterword/> } else { <AdvicePanel/> }
+        <div class="pad"><Tally/><NotebookPanel/></div>
       </div>
     </main>
     <dialog.ConfirmDialog/>

@@ -86,6 +86,10 @@ pub fn Notebook.new(wall: Wall, recordings: [Recording], drawing: Layout) -> Not
   }
 }
 
+pub fn Notebook.place_of(self, knock: Knock) -> Size? {
+  @lines.find_where(line => line.knock == knock)
+}
+
 pub fn Notebook.matching(self) -> Int { @lines.count(line => line.difference is none) }
 
 // Returns the place of the line with the earliest difference. A tie goes to the first.

@@ -1,7 +1,8 @@
 // How knocks, echoes and rules are put into words.
 import ./comparison { Comparison }
-import ./echoes { Beat }
+import ./echoes { Beat, Trace }
 import ./fittings { Knock }
+import ./notebook { Line, Notebook }
 import ./wall { Refusal, Wall }
 
 pub const practice_note = "This try is practice: finding the cap earns one star and no more."
@@ -29,6 +30,22 @@ pub fn knock_name(wall: Wall, knock: Knock) -> Text {
     [valve] => "{end} with valve {valve} shut"
     else => "{end} with both valves shut"
   }
+}
+
+pub fn first_echo_text(trace: Trace) -> Text {
+  beat = trace.echo_beats().first() else return "no echo"
+  "{if trace.strengths[beat] > 0 { "peak" } else { "dip" }} at {beat / 2} m"
+}
+
+pub fn result_text(line: Line) -> Text {
+  if line.difference is some(beat) { "Differs at {beat / 2} m" } else { "Matches" }
+}
+
+pub fn count_text(book: Notebook) -> Text {
+  untried = if book.untried == 0 { "none untried" } else { "{book.untried} untried" }
+  if book.lines.is_empty() { return "None heard, {untried}" }
+  verb = if book.matching() == 1 { "matches" } else { "match" }
+  "{book.matching()} of {book.lines.size} {verb}, {untried}"
 }
 
 pub fn refusal_text(refusal: Refusal) -> Text {

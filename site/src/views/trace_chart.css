@@ -14,3 +14,6 @@ text { font-size: 13px; text-anchor: middle; fill: #8fa3b3 }
 .wall { fill: #f5a25d99; stroke: var(--copper); stroke-width: 1.5; stroke-linejoin: round }
 .drawing { fill: none; stroke: var(--chalk); stroke-width: 2; stroke-linejoin: round }
 .difference { fill: #ff8b9420; stroke: #ff8b9490 }
+
+svg.miniature { display: block; height: 100%; border-radius: 0; background: none; cursor: inherit; touch-action: auto }
+.miniature path { stroke-width: 1.1; vector-effect: non-scaling-stroke }

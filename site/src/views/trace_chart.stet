@@ -93,3 +93,16 @@ view Echoes(traces: Comparison, until: Int) {
     </text>
   }
 }
+
+// This is the big trace without its labels, so every small one has the same scale.
+pub view SmallTrace(traces: Comparison) {
+  <svg
+    class="miniature"
+    viewBox="{x_at(0.0)} 15 430 170"
+    preserveAspectRatio="none"
+    aria-hidden="true"
+  >
+    <path class="wall" d={outline(traces.wall, last_beat)}/>
+    <path class="drawing" d={outline(traces.drawing, last_beat)}/>
+  </svg>
+}

@@ -1,0 +1,155 @@
+import test_tabs { BrowserTab, css, open_tab, wait }
+import ./helpers {
+  SilentSpeaker, call_at, chalked_lengths, cut, doors, draw, hear, open_house, point_at,
+  start_again,
+}
+import ./state/speaker { Speaker }
+
+with test_tabs, Speaker = SilentSpeaker {}
+
+fn lines(tab: BrowserTab) -> List<Text> { tab.texts(css(".entry")) }
+
+fn results(tab: BrowserTab) -> List<Text> { tab.texts(css(".entry .result")) }
+
+fn count(tab: BrowserTab) -> Text { tab.texts(css("#count"))[0] }
+
+test "an empty notebook says what it's for" {
+  tab = open_house(6)
+  expect count(tab) == "None heard, 16 untried"
+  expect tab.has_text(css("#notebook"), "Each knock that you strike gets a line here")
+  tab.click("Knock on A")
+  expect not tab.has_text(css("#notebook"), "Each knock")
+}
+
+test "each knock has one line, which follows the drawing" {
+  tab = open_house(2)
+  for end in ["B", "A", "B"] { hear(tab, "Knock on {end}") }
+  expect lines(tab) == ["A dip at 3 m Differs at 3 m Mend first", "B dip at 5 m Differs at 5 m"]
+  expect count(tab) == "0 of 2 match, none untried"
+
+  draw(tab, 1, 2, "rrrrrrrr")
+  draw(tab, 4, 2, "dd")
+  expect results(tab) == ["Differs at 5 m", "Differs at 7 m"]
+  draw(tab, 4, 4, "d")
+  expect lines(tab) == ["A dip at 3 m Matches", "B dip at 5 m Matches"]
+  expect count(tab) == "2 of 2 match, none untried"
+  tab.click("Undo")
+  expect results(tab) == ["Differs at 5 m", "Differs at 7 m"]
+
+  tab.click("Wipe the wall")
+  tab.click("Wipe it")
+  expect results(tab) == ["Differs at 3 m", "Differs at 5 m"]
+}
+
+test "each small trace is its knock's big one, and follows a stroke before it's finished" {
+  tab = open_house(2)
+  for end in ["A", "B"] { hear(tab, "Knock on {end}") }
+  point_at(tab, 1.0, 2.0)
+  tab.pointer_down()
+  point_at(tab, 3.0, 2.0)
+  expect results(tab) == ["Differs at 2 m", "Differs at 5 m"]
+  for place, key in ["a", "b"] {
+    tab.press(key)
+    for part in [".wall", ".drawing"] {
+      expect tab.attribute(css("#notebook li:nth-child({place + 1}) {part}"), "d")
+        == tab.attribute(css("#trace {part}"), "d")
+    }
+  }
+
+  boxes = tab.bounding_boxes(css(".miniature"))
+  expect boxes[0].width == boxes[1].width and boxes[0].height == boxes[1].height
+}
+
+test "a knock that's cut short counts at once, and one that's first being heard doesn't" {
+  tab = open_house(8)
+  for end in ["A", "C", "D"] { tab.click("Knock on {end}") }
+  wait(4s)
+  expect lines(tab) == [
+    "A with no valve shut dip at 4 m Differs at 4 m Mend first",
+    "C with no valve shut dip at 4 m Differs at 4 m",
+    "D with no valve shut Listening…",
+  ]
+
+  expect count(tab) == "0 of 2 match, 14 untried" and tab.count(css(".miniature")) == 2
+  wait(1s)
+  expect lines(tab) == [
+    "A with no valve shut dip at 4 m Differs at 4 m",
+    "C with no valve shut dip at 4 m Differs at 4 m",
+    "D with no valve shut dip at 3 m Differs at 3 m Mend first",
+  ]
+
+  tab.click("Knock on D")
+  expect count(tab) == "0 of 3 match, 13 untried"
+}
+
+test "a knock is entered by the wall's keys and by a shortcut too, with the sound off" {
+  tab = open_house(4)
+  tab.click("Mute")
+  draw(tab, 0, 3, "")
+  for key in ["enter", "c", "1"] { tab.press(key) }
+  expect tab.texts(css(".entry .name"))
+    == ["A with no valve shut", "C with no valve shut", "C with valve 1 shut"]
+}
+
+test "knocks after the cut are entered, and plastering over keeps the lines and the stars" {
+  tab = open_house(2)
+  hear(tab, "Knock on A")
+  draw(tab, 1, 2, "rrrrrrrr")
+  draw(tab, 4, 2, "ddd")
+  cut(tab, 4, 5)
+  expect tab.count(css(".earned")) == 3
+  hear(tab, "Knock on B")
+  expect count(tab) == "2 of 2 match, none untried"
+  start_again(tab)
+  expect results(tab) == ["Differs at 3 m", "Differs at 5 m"] and doors(tab)[1] == "★★★"
+}
+
+test "knocks in two tabs all end up in the notebook, and cost neither its Undo" {
+  (first, second) = (open_house(2), open_house(2))
+  hear(first, "Knock on A")
+  draw(first, 1, 2, "rrrrrrrr")
+  hear(second, "Knock on B")
+  for tab in [first, second] { expect tab.texts(css(".entry .name")) == ["A", "B"] }
+  first.click("Undo")
+  expect chalked_lengths(first) == ["7"]
+}
+
+test "tabs that knock at the same time fill one notebook, and leave other houses' alone" {
+  (elsewhere, first, second) = (open_house(8), open_house(6), open_house(6))
+  for (one, other) in [("a", "b"), ("1", "2"), ("c", "d"), ("2", "1")] {
+    first.press(one)
+    second.press(other)
+  }
+
+  wait(5s)
+  expect count(first) == "0 of 8 match, 8 untried" and lines(first) == lines(second)
+  expect lines(elsewhere) == []
+}
+
+test "older saved work opens with an empty notebook, and knocking doesn't write to it" {
+  work = `{"last_visited": 2, "jobs": [[2, {"hints": 1, "drawing": []}]]}`
+  tab = open_tab("/")
+  tab.store(:unsent, "knock-on-the-pipes.work", work)
+  tab.reload()
+  expect lines(tab) == [] and tab.count(css(".hint")) == 1
+  hear(tab, "Knock on A")
+  expect lines(tab).size == 1 and tab.stored(:unsent, "knock-on-the-pipes.work") == work
+}
+
+test "a knock is on disk as soon as it's struck, and is kept even if its record is damaged" {
+  tab = open_house(4)
+  tab.click("Shut valve 1")
+  tab.click("Knock on B")
+  expect tab.stored_file("knock-on-the-pipes.knocks/4/B1")?.text() == "true"
+  tab.store_file("knock-on-the-pipes.knocks/4/B1", "tr".bytes)
+  tab.reload()
+  expect tab.texts(css(".entry .name")) == ["B with valve 1 shut"]
+}
+
+test "if the device is full, the page says so and the notebook lasts for this visit" {
+  tab = open_house(2)
+  tab.set_storage_full(true)
+  hear(tab, "Knock on A")
+  expect tab.is_visible("Your changes couldn't be saved on this device.")
+  expect results(tab) == ["Differs at 3 m"]
+}

@@ -1,0 +1,43 @@
+// The plumber's notebook, which has a line for each knock.
+import ../rules/fittings { Knock }
+import ../rules/wording { count_text, first_echo_text, knock_name, result_text }
+import ../state/game
+import ../state/knocks
+import ../state/notes
+import ./trace_chart { SmallTrace }
+
+pub view Tally() {
+  <div id="tally" class="paper">
+    <h3>"Notebook"</h3>
+    <p id="count">{count_text(notes.book)}</p>
+  </div>
+}
+
+pub view NotebookPanel() {
+  <section id="notebook" class="paper" aria-label="Notebook">
+    if not knocks.struck.is_empty() {
+      <ol>
+        for knock in knocks.struck key knock { <li><Entry knock={knock}/></li> }
+      </ol>
+    } else if not knocks.is_loading {
+      <p class="purpose">
+        "Each knock that you strike gets a line here, which says whether your drawing matches it. So you can see when mending one knock spoils another."
+      </p>
+    }
+  </section>
+}
+
+view Entry(knock: Knock) {
+  <div class="entry">
+    <b class="name">{knock_name(game.wall, knock)}</b>
+    if notes.book.place_of(knock) is some(place) {
+      line = notes.book.lines[place]
+      <span class="echo">{first_echo_text(line.traces.wall)}</span>
+      <span class="sketch"><SmallTrace traces={line.traces}/></span>
+      <span class="result" class.matches={line.difference is none}>{result_text(line)}</span>
+      if notes.book.first_to_mend() == place { <span class="mend">"Mend first"</span> }
+    } else {
+      <span class="echo">"Listening…"</span>
+    }
+  </div>
+}
