@@ -1,6 +1,6 @@
 import test_tabs { BrowserTab, css, open_tab, wait }
 import ./helpers {
-  SilentSpeaker, call_at, chalked_lengths, cut, doors, draw, hear, open_house, point_at,
+  SilentSpeaker, call_at, chalked_lengths, cut, doors, draw, hear, open_house, point_at, spikes,
   start_again,
 }
 import ./state/speaker { Speaker }
@@ -12,6 +12,10 @@ fn lines(tab: BrowserTab) -> List<Text> { tab.texts(css(".entry")) }
 fn results(tab: BrowserTab) -> List<Text> { tab.texts(css(".entry .result")) }
 
 fn count(tab: BrowserTab) -> Text { tab.texts(css("#count"))[0] }
+
+fn line_named(name: Str) -> Text { css(".entry", showing: name) }
+
+fn chosen(tab: BrowserTab) -> List<Text> { tab.texts(css(".entry[aria-current=true] .name")) }
 
 test "an empty notebook says what it's for" {
   tab = open_house(6)
@@ -152,4 +156,38 @@ test "if the device is full, the page says so and the notebook lasts for this vi
   hear(tab, "Knock on A")
   expect tab.is_visible("Your changes couldn't be saved on this device.")
   expect results(tab) == ["Differs at 3 m"]
+}
+
+test "choosing a line stops the sound, sets the valves and shows all of that knock" {
+  tab = open_house(4)
+  draw(tab, 0, 3, "rr")
+  work = tab.stored(:unsent, "knock-on-the-pipes.work")
+  tab.click("Shut valve 1")
+  hear(tab, "Knock on A")
+  whole = spikes(tab, "wall")
+  for button in ["Shut valve 1", "Knock on B"] { tab.click(button) }
+  expect chosen(tab) == ["B with no valve shut"]
+
+  line = line_named("A with valve 1 shut")
+  match each("mouse", "finger", "enter", "space") {
+    "mouse" => tab.click(line)
+    "finger" => tab.tap(line)
+    key => tab.press_in(line, key)
+  }
+
+  expect Speaker.stop.calls.size == 1 and Speaker.play.calls.size == 3
+  expect spikes(tab, "wall") == whole and tab.count(css(".playhead, .pulse")) == 0
+  expect tab.texts(css(".knocked")) == ["A"] and tab.count(css(".valve.shut")) == 1
+  expect chosen(tab) == ["A with valve 1 shut"] and count(tab) == "0 of 3 match, 3 untried"
+  wait(1s)
+  expect tab.count(css(".playhead")) == 0
+  expect tab.stored(:unsent, "knock-on-the-pipes.work") == work and not tab.is_disabled("Undo")
+}
+
+test "choosing the line that's being heard cuts it short" {
+  tab = open_house(2)
+  tab.click("Knock on A")
+  tab.press_in(css(".entry"), "enter")
+  expect results(tab) == ["Differs at 3 m"] and spikes(tab, "wall").size > 4
+  expect tab.is_focused(css(".entry"))
 }

@@ -76,13 +76,27 @@ pub fn turn(valve: Spot) {
 
 pub fn inspect(beat: Beat?) { @inspected = beat }
 
+// Puts a knock from the notebook whole on the trace, without striking it.
+pub fn recall(chosen: Knock) {
+  claim never uses Speaker.play
+  claim never uses Storage.set
+
+  fall_silent()
+  @end = chosen.at
+  @shut_valves = chosen.shut_valves
+}
+
 pub fn forget() {
-  play.stop()
-  Speaker.stop()
+  fall_silent()
   @end = none
   @shut_valves = []
-  @playhead = none
   @inspected = none
+}
+
+fn fall_silent() {
+  play.stop()
+  Speaker.stop()
+  @playhead = none
   @first_hearing = none
 }
 
@@ -93,6 +107,9 @@ pub fn toggle_mute() {
 
 pub action play(chosen: Source) {
   restart if running
+
+  // A knock changes no drawing, hint or star.
+  claim never uses Storage.set except [knocks.enter]
 
   struck = @knock else return
   @first_hearing = if knocks.struck.has(struck) { none } else { struck }

@@ -52,6 +52,12 @@ li { margin: 0; border-bottom: 1px solid var(--rule) }
   white-space: nowrap;
 }
 
+button.entry { border-radius: 0; outline-color: var(--chalk); outline-offset: -2px }
+button.entry:hover { background: #2e2a2410 }
+
+/* The chosen line is highlighted, and has a bar in the margin too. */
+button.entry[aria-current=true] { color: inherit; background: #ffd75e70; box-shadow: inset 0.3rem 0 var(--pencil) }
+
 .name { grid-area: name; font-weight: 600 }
 .echo { grid-area: echo; color: var(--faint); font-style: italic }
 .sketch { grid-area: sketch; min-height: 0 }

@@ -3,6 +3,7 @@ import ../rules/fittings { Knock }
 import ../rules/wording { count_text, first_echo_text, knock_name, result_text }
 import ../state/game
 import ../state/knocks
+import ../state/listening
 import ../state/notes
 import ./trace_chart { SmallTrace }
 
@@ -28,7 +29,11 @@ pub view NotebookPanel() {
 }
 
 view Entry(knock: Knock) {
-  <div class="entry">
+  <button
+    class="plain entry"
+    aria-current={listening.knock == knock}
+    on.click={listening.recall(knock)}
+  >
     <b class="name">{knock_name(game.wall, knock)}</b>
     if notes.book.place_of(knock) is some(place) {
       line = notes.book.lines[place]
@@ -39,5 +44,5 @@ view Entry(knock: Knock) {
     } else {
       <span class="echo">"Listening…"</span>
     }
-  </div>
+  </button>
 }
