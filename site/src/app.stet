@@ -38,7 +38,13 @@ claim never uses game.redraw except [sketch.finish_stroke, game.wipe]
 claim before game.wipe() { dialog.confirm(title: "Wipe the wall?") returned true }
 
 // Nothing goes round those to write what's saved. Only knocks are kept in files.
-claim never uses Storage.set except [game.apply, game.go_to, listening.toggle_mute, Storage.set_file]
+claim never uses Storage.set except [
+  game.apply,
+  game.go_to,
+  listening.toggle_mute,
+  Storage.set_file,
+]
+
 claim never uses knocks.enter except [listening.play]
 
 with Speaker = WebAudio {}

@@ -17,6 +17,8 @@ fn line_named(name: Str) -> Text { css(".entry", showing: name) }
 
 fn chosen(tab: BrowserTab) -> List<Text> { tab.texts(css(".entry[aria-current=true] .name")) }
 
+fn valve_notes(tab: BrowserTab) -> List<Text> { tab.texts(css(".valve-note")) }
+
 test "an empty notebook says what it's for" {
   tab = open_house(6)
   expect count(tab) == "None heard, 16 untried"
@@ -190,4 +192,59 @@ test "choosing the line that's being heard cuts it short" {
   tab.press_in(css(".entry"), "enter")
   expect results(tab) == ["Differs at 3 m"] and spikes(tab, "wall").size > 4
   expect tab.is_focused(css(".entry"))
+}
+
+test "a line can match while the advice sends for another knock, which places the valve" {
+  tab = open_house(4)
+  draw(tab, 0, 3, "rrrrrr")
+  draw(tab, 3, 3, "uuu")
+  hear(tab, "Shut valve 1")
+  expect lines(tab) == []
+  hear(tab, "Knock on A")
+  expect count(tab) == "1 of 1 matches, 5 untried" and valve_notes(tab) == []
+  expect tab.texts(css("#advice h3")) == ["This knock matches, but another doesn't"]
+
+  tab.click("Try that knock")
+  wait(4s)
+  expect valve_notes(tab) == []
+  wait(1s)
+  expect lines(tab) == [
+    "A with no valve shut dip at 3 m Differs at 6 m Mend first",
+    "A with valve 1 shut dip at 3 m Matches",
+  ]
+
+  expect valve_notes(tab) == ["Valve 1 is 6 m from A, along the pipes"]
+}
+
+test "turning two valves gives three notes, which outlast leaving and a reload" {
+  hidden = "Valve 2 can't be heard from A while valve 1 is shut"
+  (first, second) =
+    ("Valve 1 is 3 m from A, along the pipes", "Valve 2 is 13 m from A, along the pipes")
+  tab = open_house(6)
+  for button in ["Shut valve 1", "Knock on A", "Shut valve 2"] { hear(tab, button) }
+  expect lines(tab) == [
+    "A with valve 1 shut peak at 3 m Differs at 3 m Mend first",
+    "A with both valves shut peak at 3 m Differs at 3 m",
+  ]
+
+  expect valve_notes(tab) == [hidden]
+  hear(tab, "Shut valve 1")
+  expect valve_notes(tab) == [first, hidden]
+  hear(tab, "Shut valve 2")
+  expect valve_notes(tab) == [first, second, hidden]
+  expect lines(tab).size == 4 and count(tab) == "0 of 4 match, 12 untried"
+
+  written = lines(tab)
+  call_at(tab, 2)
+  expect lines(tab) == [] and valve_notes(tab) == []
+  call_at(tab, 6)
+  tab.reload()
+  expect lines(tab) == written and valve_notes(tab) == [first, second, hidden]
+  expect doors(tab)[5] == "To do" and chosen(tab) == []
+
+  played = Speaker.play.calls.size
+  tab.click(line_named("A with both valves shut"))
+  expect tab.count(css(".valve.shut")) == 2 and tab.count(css(".valves [aria-pressed=true]")) == 2
+  expect spikes(tab, "wall") == [(6, 80)] and Speaker.play.calls.size == played
+  expect tab.texts(css("#advice h3")) == ["The first difference is at beat 6"]
 }

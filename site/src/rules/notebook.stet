@@ -8,6 +8,7 @@ import ./fittings { Knock }
 import ./house { House }
 import ./layout { Layout }
 import ./street { HouseNumber }
+import ./valve_notes { valve_notes }
 import ./wall { Wall }
 
 // Returns every knock, by end, and then by no valve shut, 1, 2 and both.
@@ -144,6 +145,7 @@ pub proof fn lines_are_true(house: House, heard: [Knock], drawing: Layout) {
 pub proof fn tells_only_what_was_heard(one: House, other: House, heard: [Knock], drawing: Layout) {
   require one.wall == other.wall
   require every knock in heard { echoes_match(one, other.plumbing, knock) }
+  claim valve_notes(one.wall, record(one, heard)) == valve_notes(other.wall, record(other, heard))
   claim Notebook(one.wall, record(one, heard), drawing)
     == Notebook(other.wall, record(other, heard), drawing)
 }

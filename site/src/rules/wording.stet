@@ -1,8 +1,9 @@
 // How knocks, echoes and rules are put into words.
 import ./comparison { Comparison }
-import ./echoes { Beat, Trace }
+import ./echoes { Beat, Trace, earshot }
 import ./fittings { Knock }
 import ./notebook { Line, Notebook }
+import ./valve_notes { ValveNote }
 import ./wall { Refusal, Wall }
 
 pub const practice_note = "This try is practice: finding the cap earns one star and no more."
@@ -46,6 +47,16 @@ pub fn count_text(book: Notebook) -> Text {
   if book.lines.is_empty() { return "None heard, {untried}" }
   verb = if book.matching() == 1 { "matches" } else { "match" }
   "{book.matching()} of {book.lines.size} {verb}, {untried}"
+}
+
+pub fn valve_note_text(wall: Wall, note: ValveNote) -> Text {
+  (valve, end) = (wall.name_of(note.valve), wall.name_of(note.end))
+  match note.answer {
+    :at(beat) => "Valve {valve} is {beat / 2} m from {end}, along the pipes"
+    :hidden_by(other) =>
+      "Valve {valve} can't be heard from {end} while valve {wall.name_of(other)} is shut"
+    :out_of_earshot => "Valve {valve} can't be heard from {end}, so it's over {earshot} m away"
+  }
 }
 
 pub fn refusal_text(refusal: Refusal) -> Text {

@@ -32,7 +32,7 @@ h3 { font: italic 700 1.05rem/1.3rem var(--font-heading); color: inherit }
 #count { font-weight: 700; text-align: right; white-space: nowrap }
 
 #notebook { padding-bottom: 0.6rem; border-radius: 0 0 14px 6px }
-ol { margin: 0; padding: 0; list-style: none }
+ol, ul { margin: 0; padding: 0; list-style: none }
 li { margin: 0; border-bottom: 1px solid var(--rule) }
 
 .purpose {
@@ -64,3 +64,5 @@ button.entry[aria-current=true] { color: inherit; background: #ffd75e70; box-sha
 .result { grid-area: result; color: var(--wrong); text-align: right }
 .result.matches { color: var(--right); font-weight: 700 }
 .mend { grid-area: mend; justify-self: end; padding: 0 0.3rem; border-radius: 3px; rotate: -2deg; color: #fff8e8; background: var(--wrong); font-weight: 700 }
+
+.valve-note { padding: 0.3rem 0.4rem 0.3rem 1.2rem; font: italic 0.85rem/1rem var(--font-heading) }

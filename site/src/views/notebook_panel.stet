@@ -1,6 +1,6 @@
 // The plumber's notebook, which has a line for each knock.
 import ../rules/fittings { Knock }
-import ../rules/wording { count_text, first_echo_text, knock_name, result_text }
+import ../rules/wording { count_text, first_echo_text, knock_name, result_text, valve_note_text }
 import ../state/game
 import ../state/knocks
 import ../state/listening
@@ -24,6 +24,13 @@ pub view NotebookPanel() {
       <p class="purpose">
         "Each knock that you strike gets a line here, which says whether your drawing matches it. So you can see when mending one knock spoils another."
       </p>
+    }
+    if not notes.on_valves.is_empty() {
+      <ul aria-label="Notes on the valves">
+        for note in notes.on_valves key note {
+          <li class="valve-note">{valve_note_text(game.wall, note)}</li>
+        }
+      </ul>
     }
   </section>
 }
