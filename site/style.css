@@ -25,6 +25,11 @@ body {
   background: linear-gradient(#0b1320, #142737);
 }
 
+/* Here a long notebook can make the page scroll, and a new scroll bar would move the wall. */
+@media (max-width: 75rem) {
+  html { overflow-y: scroll }
+}
+
 .panel {
   display: grid;
   gap: 0.65rem;

@@ -73,10 +73,10 @@ view Page() {
         <div class="crib"><CribSheet/></div>
       </div>
       <div class="bench">
-        <EchoPanel/>
+        <div class="echoes"><EchoPanel/></div>
         if game.is_cut { <Afterword/> } else { <AdvicePanel/> }
-        <div class="pad"><Tally/><NotebookPanel/></div>
       </div>
+      <div class="pad"><Tally/><NotebookPanel/></div>
     </main>
     <dialog.ConfirmDialog/>
     <toasts.ToastList/>

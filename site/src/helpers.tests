@@ -73,6 +73,11 @@ pub fn hear(tab: BrowserTab, button: Str) {
   wait(5s)
 }
 
+// This is for a house with four ends and two valves. Each knock but the last is cut short.
+pub fn strike_every_knock(tab: BrowserTab) {
+  for key in "a b c d 1 a b c 2 a b d 1 a b c".words() { tab.press(key) }
+}
+
 pub fn aim_saw(tab: BrowserTab, column: Int, row: Int) {
   tab.click("Cut")
   move_cursor(tab, column, row)

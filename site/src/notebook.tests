@@ -248,3 +248,20 @@ test "turning two valves gives three notes, which outlast leaving and a reload" 
   expect spikes(tab, "wall") == [(6, 80)] and Speaker.play.calls.size == played
   expect tab.texts(css("#advice h3")) == ["The first difference is at beat 6"]
 }
+
+test "the count has the result of the knock on the big trace beside it" {
+  tab = open_house(2)
+  draw(tab, 1, 2, "rr")
+  tab.click("Knock on A")
+  expect tab.texts(css("#current")) == ["A: Listening…"]
+  hear(tab, "Knock on B")
+  expect tab.texts(css("#current")) == ["B: Differs at 5 m"]
+  tab.click(line_named("dip at 3 m"))
+  expect tab.texts(css("#current")) == ["A: Differs at 2 m"]
+}
+
+test "the handbook explains the notebook" {
+  tab = open_house(1)
+  tab.click("How to play")
+  expect tab.has_text(css("dialog"), "Check your notebook. Each knock that you strike gets a line")
+}

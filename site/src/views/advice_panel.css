@@ -4,3 +4,9 @@ h3 { font-size: 1.05rem; color: var(--cream) }
 .wrong h3 { color: var(--wrong) }
 .right h3 { color: var(--right) }
 section.right { border-color: var(--right) }
+
+/* Here it's above the trace, so its height is fixed to keep that still. */
+@media (max-width: 56rem) {
+  section.panel { height: 6.5rem; min-height: 0; gap: 0.15rem; padding: 0.4rem 0.7rem; overflow-y: auto; font-size: 0.8rem; line-height: 1.05rem }
+  h3 { font-size: 0.95rem }
+}

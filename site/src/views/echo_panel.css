@@ -18,3 +18,12 @@ strong { display: block; color: var(--foreground); font-weight: 600 }
 @container (max-width: 25rem) {
   .knock :global(svg) { display: none }
 }
+
+/* Beside the notebook, the reading can take three lines. */
+@media (width > 75rem) {
+  p { min-height: 3lh }
+}
+
+@media (max-width: 56rem) {
+  section.panel { gap: 0.25rem; padding: 0.25rem 1rem 0.6rem }
+}

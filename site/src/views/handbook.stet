@@ -42,6 +42,10 @@ pub view Handbook(on.close) {
         <strong>"Compare. "</strong>
         "Mend the earliest difference first, since later echoes may have bounced several times. Tap a valve to shut out all that's behind it."
       </li>
+      <li>
+        <strong>"Check your notebook. "</strong>
+        "Each knock that you strike gets a line, which says whether your drawing matches it. Start with the one marked “Mend first”, and choose a line to put it back on the trace. Knock on one end with a valve open and then shut, and the notebook tells how far away that valve is. It costs no stars."
+      </li>
       <li><strong>"Cut. "</strong>"You get one cut, and it has to be on the cap."</li>
     </ol>
     <details>

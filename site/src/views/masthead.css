@@ -3,6 +3,6 @@ h1 { display: flex; align-items: center; gap: 0.6rem; margin: 0 auto 0 0; font-s
 img { width: 1.4em }
 
 @media (max-width: 56rem) {
-  header { gap: 0 }
+  header { gap: 0; margin-bottom: 0 }
   h1 { font-size: 1.1rem }
 }

@@ -1,5 +1,6 @@
 // The plumber's notebook, which has a line for each knock.
 import ../rules/fittings { Knock }
+import ../rules/notebook { Line }
 import ../rules/wording { count_text, first_echo_text, knock_name, result_text, valve_note_text }
 import ../state/game
 import ../state/knocks
@@ -11,7 +12,24 @@ pub view Tally() {
   <div id="tally" class="paper">
     <h3>"Notebook"</h3>
     <p id="count">{count_text(notes.book)}</p>
+    <p id="current"><CurrentResult/></p>
   </div>
+}
+
+// The line for the knock on the big trace may be out of sight, so its result is repeated here.
+view CurrentResult() {
+  knock = listening.knock else return
+
+  "{knock_name(game.wall, knock)}: "
+  if notes.book.place_of(knock) is some(place) {
+    <Result line={notes.book.lines[place]}/>
+  } else {
+    "Listening…"
+  }
+}
+
+view Result(line: Line) {
+  <span class="result" class.matches={line.difference is none}>{result_text(line)}</span>
 }
 
 pub view NotebookPanel() {
@@ -46,7 +64,7 @@ view Entry(knock: Knock) {
       line = notes.book.lines[place]
       <span class="echo">{first_echo_text(line.traces.wall)}</span>
       <span class="sketch"><SmallTrace traces={line.traces}/></span>
-      <span class="result" class.matches={line.difference is none}>{result_text(line)}</span>
+      <Result line={line}/>
       if notes.book.first_to_mend() == place { <span class="mend">"Mend first"</span> }
     } else {
       <span class="echo">"Listening…"</span>

@@ -4,6 +4,7 @@
 .saw[aria-pressed=true] { color: var(--ink); background: var(--brass) }
 
 @media (max-width: 28rem) {
+  .tip { font-size: 0.78rem; line-height: 0.95rem }
   .toolbar { gap: 0.1rem }
   .segmented :global(svg) { display: none }
 }

@@ -15,5 +15,5 @@ text { font-size: 13px; text-anchor: middle; fill: #8fa3b3 }
 .drawing { fill: none; stroke: var(--chalk); stroke-width: 2; stroke-linejoin: round }
 .difference { fill: #ff8b9420; stroke: #ff8b9490 }
 
-svg.miniature { display: block; height: 100%; border-radius: 0; background: none; cursor: inherit; touch-action: auto }
+svg.miniature { display: block; height: 2rem; border-radius: 0; background: none; cursor: inherit; touch-action: auto }
 .miniature path { stroke-width: 1.1; vector-effect: non-scaling-stroke }

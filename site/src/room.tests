@@ -1,0 +1,55 @@
+// What's in view together, on the two screens that the notebook has to fit.
+import test_tabs { BrowserTab, css, wait }
+import ./helpers { SilentSpeaker, cut, draw, hear, open_house, start_again, strike_every_knock }
+import ./state/speaker { Speaker }
+
+with test_tabs, Speaker = SilentSpeaker {}
+
+fn is_in_view(tab: BrowserTab, part: Str, height: Int) -> Bool {
+  // This is measured from the top of the page, in case a click has scrolled it.
+  box = tab.bounding_box(css(part))
+  box.y + box.height - tab.bounding_box(css(".page")).y <= F64(height)
+}
+
+test "the wall, the count, the knock's result and the advice are in view together" {
+  set_time_limit(120s)
+  (width, height) = each((390, 800), (1280, 760))
+
+  // This house has the longest story, and practice adds to it.
+  tab = open_house(3)
+  tab.resize(width, height)
+  hear(tab, "Knock on A")
+  cut(tab, 0, 0)
+  for part in ["#board", "#count", "#current"] { expect is_in_view(tab, part, height) }
+  start_again(tab)
+  tab.click("Knock on A")
+  for part in ["#board", "#count", "#current", "#advice"] { expect is_in_view(tab, part, height) }
+}
+
+test "new lines move neither the wall nor the big trace, and nothing is cut off" {
+  set_time_limit(120s)
+  (width, height) = each((360, 740), (390, 800), (1024, 768), (1280, 760))
+  tab = open_house(6)
+  tab.resize(width, height)
+  before = tab.bounding_boxes(css("#board, #trace"))
+  strike_every_knock(tab)
+  expect tab.bounding_boxes(css("#board, #trace")) == before
+  wait(5s)
+  expect tab.count(css(".entry .result")) == 16 and tab.count(css(".valve-note")) == 10
+  expect tab.bounding_boxes(css("#board, #trace")) == before
+  expect not tab.overflows_horizontally(css("html, #tally, #notebook, .entry"))
+  for part in ["#count", "#current"] { expect is_in_view(tab, part, height) }
+}
+
+test "a phone has room for long advice, without moving the trace" {
+  tab = open_house(2)
+  tab.resize(390, 800)
+  before = tab.bounding_box(css("#trace"))
+  hear(tab, "Knock on A")
+  draw(tab, 1, 2, "rrrrrrrr")
+  draw(tab, 4, 2, "dd")
+  expect tab.has_text(css("#advice p"), "Or look for a tee at that distance.")
+  (panel, words) = (tab.bounding_box(css("#advice")), tab.bounding_box(css("#advice p")))
+  expect words.y + words.height <= panel.y + panel.height
+  expect tab.bounding_box(css("#trace")) == before
+}
