@@ -1,6 +1,7 @@
 import test_tabs { css, open_tab }
 import ./helpers {
   SilentSpeaker, chalked_lengths, cut, drag, draw, hear, move_cursor, open_house, start_again,
+  strike_every_knock,
 }
 import ./state/speaker { Speaker }
 
@@ -47,12 +48,14 @@ test "the house, the trace and the advice fit a laptop together, and the page fi
 test "a wall that's scribbled all over can still be compared" {
   set_time_limit(120s)
   tab = open_house(8)
+  strike_every_knock(tab)
   hear(tab, "Knock on A")
   for row in 0..6 { drag(tab, [(0.0, F64(row)), (10.0, F64(row))]) }
   for column in 0..11 { drag(tab, [(F64(column), 0.0), (F64(column), 5.0)]) }
   hear(tab, "Hear your drawing")
   expect tab.count(css(".chalk .tee")) > 20
   expect tab.has_text(css("#advice"), "The first difference is at beat")
+  expect tab.count(css(".entry .result")) == 16 and tab.count(css(".mend")) == 1
 }
 
 test "the hardest lesson can be played to three stars" {

@@ -41,7 +41,9 @@ proof fn pulse_goes_on(pulses: [Pulse], layout: Layout, knock: Knock, beat: Int,
 proof fn pulses_go_on(pulses: [Pulse], layout: Layout, knock: Knock, beat: Int) {
   require beat >= 1, are_pulses_at(pulses, layout, knock, beat)
   claim every after in pulses {
-    pulses.sum(before => share(layout, knock, before.leg, after.leg) * before.strength)
+    pulses
+        .filter(pulse => pulse.strength != 0)
+        .sum(before => share(layout, knock, before.leg, after.leg) * before.strength)
       == carried(layout, knock, after.leg, beat + 1)
   } by {
     pulse_goes_on(pulses, layout, knock, beat, after.leg)

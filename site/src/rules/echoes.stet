@@ -68,9 +68,11 @@ fn first_pulses(layout: Layout, knock: Knock) -> List<Pulse> {
 
 // Returns the pulses that travel during the beat after these.
 fn next_pulses(layout: Layout, knock: Knock, pulses: [Pulse]) -> List<Pulse> {
+  // At least half of the legs are silent at any beat, and the notebook needs up to 16 traces.
+  audible = pulses.filter(pulse => pulse.strength != 0)
   pulses.map(after => Pulse {
     leg: after.leg,
-    strength: pulses.sum(before => share(layout, knock, before.leg, after.leg) * before.strength),
+    strength: audible.sum(before => share(layout, knock, before.leg, after.leg) * before.strength),
   })
 }
 
