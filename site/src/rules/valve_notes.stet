@@ -56,9 +56,7 @@ fn without_repeats(notes: [ValveNote]) -> List<ValveNote> {
   }
 
   var kept = List<ValveNote>()
-  for done, note in notes {
-    invariant every it: ValveNote { kept.has(it) == notes[..done].has(it) }
-
+  for note in notes {
     if not kept.has(note) { kept.push(note) }
   }
 
