@@ -35,18 +35,10 @@ test "in every house, the notes give each valve's true distance, or why it can't
     for end in real.wall.ends {
       for valve in real.wall.valves {
         meters = real.plumbing.distances_from(end).get(valve) else panic("the valve is loose")
-        is_near = meters <= earshot
-        expected.add(ValveNote {
-          valve,
-          end,
-          answer: if is_near { :at(2 * meters) } else { :out_of_earshot },
-        })
-
+        expect meters <= earshot
+        expected.add(ValveNote { valve, end, answer: :at(2 * meters) })
         for other in real.wall.valves.filter(it => it != valve) {
-          if is_near and real.plumbing.distances_from(end, stopping_at: [other]).has(valve) {
-            continue
-          }
-
+          if real.plumbing.distances_from(end, stopping_at: [other]).has(valve) { continue }
           expected.add(ValveNote { valve, end, answer: :hidden_by(other) })
         }
       }
