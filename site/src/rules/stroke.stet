@@ -58,16 +58,45 @@ pub fn Stroke.applied_to(self, drawing: Layout, wall: Wall) -> Redrawn {
     every pipe in pipes_along(@path) { result.drawing.pipes.has(pipe) }
   }
 
+  if not @is_erasing { return chalk(pipes_along(@path), drawing, wall) }
   var redrawn = Redrawn { drawing }
-  for pipe in pipes_along(@path) {
-    if @is_erasing {
-      redrawn.drawing.remove(pipe)
-    } else if wall.lay(edit redrawn.drawing, pipe) is some(refusal) and redrawn.refusal is none {
+  for pipe in pipes_along(@path) { redrawn.drawing.remove(pipe) }
+  redrawn
+}
+
+// Adds each of the pipes that the drawing has room for.
+pub fn chalk(pipes: [Pipe], drawing: Layout, wall: Wall) -> Redrawn {
+  claim if wall.allows(drawing) { wall.allows(result.drawing) }
+  claim every pipe in drawing.pipes { result.drawing.pipes.has(pipe) }
+  claim every pipe in result.drawing.pipes { drawing.pipes.has(pipe) or pipes.has(pipe) }
+  claim every pipe in pipes {
+    result.drawing.pipes.has(pipe) or has_no_room_for(pipe, result.drawing, wall)
+  }
+
+  claim (result.refusal is none) == (every pipe in pipes { result.drawing.pipes.has(pipe) })
+
+  var redrawn = Redrawn { drawing }
+  for done, pipe in pipes {
+    invariant every tried in pipes[..done] {
+      redrawn.drawing.pipes.has(tried) != has_no_room_for(tried, redrawn.drawing, wall)
+    }
+
+    invariant (redrawn.refusal is none)
+      == (every tried in pipes[..done] { redrawn.drawing.pipes.has(tried) })
+
+    if wall.lay(edit redrawn.drawing, pipe) is some(refusal) and redrawn.refusal is none {
       redrawn.refusal = refusal
     }
   }
 
   redrawn
+}
+
+// Whether the drawing lacks the pipe, and one of its spots can hold no more.
+pub spec fn has_no_room_for(pipe: Pipe, drawing: Layout, wall: Wall) -> Bool {
+  not drawing.pipes.has(pipe) and any spot in [pipe.from, pipe.to] {
+    not wall.can_hold(spot, drawing.pipe_count_at(spot) + 1)
+  }
 }
 
 test "a stroke joins any two spots by a shortest way" (from: Spot, to: Spot) {
