@@ -33,8 +33,8 @@ claim before Job.apply(_, _, step) {
 claim before game.cut(_) { dialog.confirm returned true }
 claim before game.start_over() { dialog.confirm returned true }
 
-// Only a stroke replaces the drawing without asking.
-claim never uses game.redraw except [sketch.finish_stroke, game.wipe]
+// Only a stroke, or chalking the hints, replaces the drawing without asking.
+claim never uses game.redraw except [sketch.finish_stroke, sketch.chalk_hints, game.wipe]
 claim before game.wipe() { dialog.confirm(title: "Wipe the wall?") returned true }
 
 // Nothing goes round those to write what's saved. Only knocks are kept in files.

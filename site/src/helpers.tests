@@ -68,6 +68,14 @@ pub fn shows_hints(tab: BrowserTab, runs: [List<Spot>]) -> Bool {
     and runs.all(spots => tab.count(css(".hint[d='{path_of(pipes_along(spots))}']")) == 1)
 }
 
+// The first of them has to be the try's first, which asks.
+pub fn take_hints(tab: BrowserTab, count: Int) {
+  for taken in 0..count {
+    tab.click("Hint")
+    if taken == 0 { tab.click("Show a run") }
+  }
+}
+
 pub fn hear(tab: BrowserTab, button: Str) {
   tab.click(button)
   wait(5s)

@@ -1,10 +1,12 @@
 // The tool in the player's hand, and what it's doing to the wall.
+import widgets/dialog
 import widgets/toasts
 import ../rules/grid { Spot }
 import ../rules/layout { Pipe }
 import ../rules/stroke { Stroke }
 import ../rules/wording { refusal_text }
 import ./game
+import ./speaker { Speaker }
 
 pub type Tool = chalk | cloth | saw
 
@@ -40,6 +42,19 @@ pub fn finish_stroke() {
   redrawn = finished.applied_to(game.work.drawing, game.wall)
   game.redraw(redrawn.drawing)
   if redrawn.refusal is some(refusal) { toasts.show(refusal_text(refusal), duration: 3s) }
+}
+
+pub fn chalk_hints() {
+  // It saves nothing but a drawing, asks nothing, and neither makes nor stops a sound.
+  claim never uses Storage.set except [game.redraw]
+  claim never uses dialog.confirm
+  claim never uses Speaker
+
+  redrawn = game.work.with_hints_chalked(game.house)
+  game.redraw(redrawn.drawing)
+  if redrawn.refusal is some(refusal) {
+    toasts.show("Your own chalk is in the way of a hint. {refusal_text(refusal)}", duration: 8s)
+  }
 }
 
 pub fn toggle(pipe: Pipe) {

@@ -56,6 +56,15 @@ pub view Toolbar() {
       <Icon name={icons.lightbulb}/><span class="wide-only">"Hint"</span>
     </button>
     <button
+      class="ghost icon"
+      aria-label="Chalk the hints"
+      data-tip="Chalk the hints"
+      disabled={not game.work.has_hints_to_chalk(game.house)}
+      on.click={sketch.chalk_hints()}
+    >
+      <Icon name={icons.wand_sparkles}/>
+    </button>
+    <button
       class="saw"
       aria-pressed={sketch.tool == :saw}
       on.click={sketch.pick_up(if sketch.tool == :saw { :chalk } else { :saw })}
