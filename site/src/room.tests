@@ -1,6 +1,8 @@
 // What's in view together, on the two screens that the notebook has to fit.
-import test_tabs { BrowserTab, css, wait }
-import ./helpers { SilentSpeaker, cut, draw, hear, open_house, start_again, strike_every_knock }
+import test_tabs { BrowserTab, css, open_blank_tab, wait }
+import ./helpers {
+  SilentSpeaker, cut, draw, hear, open_house, start_again, strike_every_knock, take_hints, call_at,
+}
 import ./state/speaker { Speaker }
 
 with test_tabs, Speaker = SilentSpeaker {}
@@ -52,4 +54,28 @@ test "a phone has room for long advice, without moving the trace" {
   (panel, words) = (tab.bounding_box(css("#advice")), tab.bounding_box(css("#advice p")))
   expect words.y + words.height <= panel.y + panel.height
   expect tab.bounding_box(css("#trace")) == before
+}
+
+test "the tools fit on one row, with a mouse or a touch screen, and leave the rest in view" {
+  set_time_limit(120s)
+  (width, height) = each((360, 740), (390, 800), (1280, 760))
+  tab = open_blank_tab()
+  if each(false, true) { tab.add_touch_screen() }
+  tab.resize(width, height)
+  tab.visit("/")
+  tab.set_frame_rate(10)
+  call_at(tab, 8)
+  hear(tab, "Knock on A")
+  take_hints(tab, 8)
+  tab.click("Chalk the hints")
+
+  boxes = tab.bounding_boxes(css(".toolbar > *"))
+  expect boxes.size == 7 and not tab.overflows_horizontally(css("html, .toolbar"))
+  for i in 1..boxes.size { expect boxes[i].x >= boxes[i - 1].x + boxes[i - 1].width }
+
+  // None is too small to hit.
+  expect boxes.all(box => box.width >= 28.0 and box.height >= 32.0)
+  for part in ["#board", ".toolbar", "#count", "#current", "#advice"] {
+    expect is_in_view(tab, part, height)
+  }
 }
