@@ -178,3 +178,9 @@ test "a finger can press it, and Undo's key works once a press has disabled it" 
   tab.press("ctrl+z")
   expect is_drawn(tab, [])
 }
+
+test "the handbook mentions the button" {
+  tab = open_house(1)
+  tab.click("How to play")
+  expect tab.has_text(css("dialog"), "“Chalk the hints”, the wand beside “Hint”, adds the runs")
+}

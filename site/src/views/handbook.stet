@@ -36,7 +36,7 @@ pub view Handbook(on.close) {
       </li>
       <li>
         <strong>"Draw. "</strong>
-        "Chalk the pipes that would make those echoes. The real ones are all in one piece, with no loops and just one cap. They pass between rooms and floors, but never behind a window, a door or a fireplace."
+        "Chalk the pipes that would make those echoes. The real ones are all in one piece, with no loops and just one cap. They pass between rooms and floors, but never behind a window, a door or a fireplace. If you've taken hints, “Chalk the hints”, the wand beside “Hint”, adds the runs that they show to your drawing at no further cost."
       </li>
       <li>
         <strong>"Compare. "</strong>
