@@ -1,7 +1,7 @@
 import test_tabs { BrowserTab, css, wait }
 import ./helpers {
-  SilentSpeaker, call_at, chalked_lengths, cut, doors, draw, hear, open_house, point_at,
-  shows_hints, spikes, start_again, take_hints,
+  SilentSpeaker, call_at, chalked_lengths, cut, doors, drag, draw, hear, open_house, point_at,
+  shows_hints, spikes, start_again, strike_every_knock, take_hints,
 }
 import ./rules/grid { Spot }
 import ./rules/helpers as rules_helpers { laid, path }
@@ -152,6 +152,21 @@ test "chalk that's in the way stays, the rest is chalked, and the page says why"
 
   tab.click("Undo")
   expect is_drawn(tab, [own])
+}
+
+test "a wall that's scribbled all over loses no chalk, and one Undo puts it back" {
+  set_time_limit(120s)
+  tab = open_house(8)
+  for row in 0..6 { drag(tab, [(0.0, F64(row)), (10.0, F64(row))]) }
+  for column in [0.0, 1.0, 2.0, 8.0, 9.0, 10.0] { drag(tab, [(column, 0.0), (column, 5.0)]) }
+  take_hints(tab, 8)
+  strike_every_knock(tab)
+  before = chalk_line(tab)
+  tab.click(button)
+  expect chalk_line(tab).starts_with(before) and chalk_line(tab) != before
+  expect tab.count(css(".entry")) == 16 and not tab.is_disabled(button)
+  tab.click("Undo")
+  expect chalk_line(tab) == before
 }
 
 test "a press in the middle of a stroke saves none of that stroke" {
