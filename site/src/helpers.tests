@@ -1,4 +1,4 @@
-import test_tabs { BrowserTab, css, open_tab, wait }
+import test_tabs { BrowserTab, css, open_blank_tab, open_tab, wait }
 import ./rules/echoes { Trace }
 import ./rules/grid { Spot }
 import ./rules/layout { pipes_along }
@@ -13,8 +13,17 @@ pub SilentSpeaker is Speaker {
   fn stop(self) {}
 }
 
-pub fn open_house(number: Int) -> BrowserTab {
-  tab = open_tab("/")
+pub fn open_house(number: Int) -> BrowserTab { reopen_at(open_tab("/"), number) }
+
+pub fn open_on_screen(number: Int, width: Int, height: Int, is_touch: Bool = true) -> BrowserTab {
+  tab = open_blank_tab()
+  if is_touch { tab.add_touch_screen() }
+  tab.resize(width, height)
+  tab.visit("/")
+  reopen_at(tab, number)
+}
+
+fn reopen_at(tab: BrowserTab, number: Int) -> BrowserTab {
   tab.store(:unsent, "knock-on-the-pipes.work", "\{\"last_visited\": {number}}")
   tab.reload()
   tab.set_frame_rate(10)
