@@ -49,3 +49,24 @@ test "on a small phone on its side, swipes reach the tools, the advice and the t
   tab.finger_up()
   expect chalked_lengths(tab) == ["8"]
 }
+
+// These are the smallest window, some phones, and the widths at which the layout changes.
+test "in any window, a strip 40 px across scrolls the page past the wall, and leaves no mark" {
+  set_time_limit(120s)
+  (width, height) =
+    each((568, 320), (568, 700), (640, 360), (740, 320), (896, 320), (897, 320), (1201, 320))
+  tab = open_on_screen(2, width, height)
+  last_stop = tab.bounding_box(css("html")).height - F64(height)
+  wall = tab.bounding_box(css("#board"))
+
+  // The strip is along the window's right edge, and is tried at both of its own edges.
+  while scrolled(tab) < min(wall.y + wall.height, last_stop - 1.0) {
+    for inset in [1.0, 40.0] {
+      before = scrolled(tab)
+      swipe(tab, F64(width) - inset, -100.0)
+      expect scrolled(tab) >= min(before + 50.0, last_stop - 1.0)
+    }
+  }
+
+  expect chalked_lengths(tab) == [] and tab.is_disabled("Undo") and tab.count(css(".knocked")) == 0
+}
