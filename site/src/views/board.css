@@ -1,5 +1,12 @@
 svg { width: 100%; border-radius: 12px; cursor: crosshair; touch-action: none; user-select: none; -webkit-user-select: none }
 
+/* A finger on the wall draws, so there's a strip on each side to scroll by. It's 40px, and 16px more
+   because a browser hands the wall the touches that just miss it. In a narrower window the wall is
+   too short to fill it, and a wider one has another column. */
+@media (450px < width <= 56rem) {
+  svg { max-width: calc(100vw - 2 * 56px); margin-inline: auto }
+}
+
 .cursor { display: none; fill: none; stroke: white; stroke-width: 2.5 }
 svg:focus-visible .cursor { display: inline }
 
