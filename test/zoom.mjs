@@ -1,0 +1,43 @@
+#!/usr/bin/env node
+// Two fingers on the wall zoom and move the page, and one finger still draws where it touches.
+import { deepEqual, ok } from "node:assert/strict"
+import { setTimeout as sleep } from "node:timers/promises"
+import { start } from "./support/chromium.mjs"
+
+const tab = await start({ width: 390, height: 800, isTouch: true })
+const view = () => tab.run(() => ({ zoom: visualViewport.scale, left: visualViewport.offsetLeft }))
+
+// Each finger goes from one spot to another, all at once.
+async function slide(...fingers) {
+  const paths = await Promise.all(fingers.map(path => Promise.all(path.map(it => tab.spot(...it)))))
+  for (let step = 0; step <= 10; step++) {
+    const touchPoints = paths.map(([from, to], id) => ({
+      id, x: from.x + (to.x - from.x) * step / 10, y: from.y + (to.y - from.y) * step / 10,
+    }))
+
+    await tab.send("Input.dispatchTouchEvent", { type: step ? "touchMove" : "touchStart", touchPoints })
+  }
+
+  // Fingers that rest before they lift don't fling the page.
+  await sleep(300)
+  await tab.send("Input.dispatchTouchEvent", { type: "touchEnd", touchPoints: [] })
+  await sleep(300)
+}
+
+await tab.visit("/")
+for (const label of ["Houses", "2"]) await tab.click(label)
+await slide([[2, 3], [10, 3]])
+await tab.click("Erase")
+
+await slide([[5, 3], [3, 3]], [[6, 3], [9, 3]])
+const zoomed = await view()
+ok(zoomed.zoom > 1.5, `the page's zoom is ${zoomed.zoom}`)
+deepEqual(await tab.texts(".length"), ["8"])
+
+await slide([[6, 3], [5, 3]], [[6, 4], [5, 4]])
+ok((await view()).left > zoomed.left + 10, "two fingers didn't move the page")
+deepEqual(await tab.texts(".length"), ["8"])
+
+await slide([[6, 3], [7, 3]])
+deepEqual(await tab.texts(".length"), ["4", "3"])
+await tab.kill()
