@@ -34,7 +34,7 @@ const zoomed = await view()
 ok(zoomed.zoom > 1.5, `the page's zoom is ${zoomed.zoom}`)
 deepEqual(await tab.texts(".length"), ["8"])
 
-await slide([[6, 3], [5, 3]], [[6, 4], [5, 4]])
+await slide([[7, 3], [5, 3]], [[7, 4], [5, 4]])
 ok((await view()).left > zoomed.left + 10, "two fingers didn't move the page")
 deepEqual(await tab.texts(".length"), ["8"])
 

@@ -1,4 +1,4 @@
-svg { width: 100%; border-radius: 12px; cursor: crosshair; touch-action: none; user-select: none; -webkit-user-select: none }
+svg { width: 100%; border-radius: 12px; cursor: crosshair; touch-action: pinch-zoom; user-select: none; -webkit-user-select: none }
 
 /* A finger on the wall draws, so there's a strip on each side to scroll by. It's 40px, and 16px more
    because a browser hands the wall the touches that just miss it. In a narrower window the wall is

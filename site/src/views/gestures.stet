@@ -1,4 +1,5 @@
 // Turns the pointer's and the keyboard's events on the wall into taps and strokes.
+import browser
 import ../rules/grid { Heading, Spot }
 import ../rules/layout { Pipe }
 import ../state/game
@@ -24,10 +25,16 @@ var tapped: Point? = none
 // The spot that the arrow keys have reached.
 pub var cursor = Spot(5, 2)
 
+// Two fingers are for zooming and moving the page, wherever they land. A finger's touchstart comes
+// after its pointerdown, so this drops its own press too, and nothing is held until all have lifted.
+task give_way_to_pinches {
+  document.on_touchstart(event => if event.touches.size > 1 { cancel() }, passive: true)
+}
+
 pub fn press(event: PointerEvent) {
   if event.button != 0 { return }
 
-  // A second finger takes over from the first.
+  // One pointer takes over from another, as a pen may from the mouse.
   cancel()
   origin = point_under(event)
   if origin.is_on_wall() { @held = Press { pointer: event.id, origin } }

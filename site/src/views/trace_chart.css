@@ -1,4 +1,4 @@
-svg { width: 100%; border-radius: 8px; background: var(--ink); cursor: crosshair; touch-action: pan-y; user-select: none }
+svg { width: 100%; border-radius: 8px; background: var(--ink); cursor: crosshair; touch-action: pan-y pinch-zoom; user-select: none }
 
 text { font-size: 13px; text-anchor: middle; fill: #8fa3b3 }
 .unit { text-anchor: start }
