@@ -45,5 +45,8 @@ dialog { background: var(--panel) }
 dialog.confirm { margin-block: auto 1rem }
 dialog.confirm::backdrop { background: #00000030 }
 
+/* On a zoomed page a question can fill the screen, so a swipe on it has to move the page. */
+dialog.confirm { overscroll-behavior: auto }
+
 /* A notice moves to the top meanwhile, since on a phone it would cover the answers. */
 :root:has(dialog.confirm) .toasts { --toasts-inset: 1rem 1rem auto auto }
