@@ -1,0 +1,85 @@
+#!/usr/bin/env node
+// Work that the page has saved outlasts a crash, however soon the page is touched afterward.
+import { deepEqual } from "node:assert/strict"
+import { setTimeout as sleep } from "node:timers/promises"
+import { start } from "./support/chromium.mjs"
+
+const screen = { width: 1280, height: 760 }
+let tab = await start(screen)
+
+const slide = async (from, to = from) => tab.drag(await tab.spot(...from), await tab.spot(...to))
+
+async function click(...labels) {
+  for (const label of labels) {
+    await tab.click(label)
+
+    // The page drops a click that comes too soon on a control that has just appeared under it.
+    await sleep(550)
+  }
+}
+
+// A killed browser loses its last few seconds of localStorage, more or less. So that every run loses
+// the same, this is put back to how it was after the first stroke.
+const rewind = texts => tab.run(texts => { localStorage.clear(); Object.assign(localStorage, texts) }, texts)
+
+// This runs before the page's own script. It keeps IndexedDB busy, as a slow disk would.
+function holdDisk(names) {
+  for (const name of names) {
+    indexedDB.open(name).onsuccess = ({ target: { result: database } }) => {
+      const stores = [...database.objectStoreNames]
+      const store = database.transaction(stores, "readwrite").objectStore(stores[0])
+      const hold = () => window.isDiskFree ? database.close() : store.count().onsuccess = hold
+      hold()
+    }
+  }
+}
+
+async function freeDisk() {
+  await tab.run(() => { window.isDiskFree = true })
+  await sleep(1000)
+}
+
+await tab.visit("/")
+await slide([3, 4], [4, 4])
+await sleep(1000)
+const earlier = await tab.run(() => ({ ...localStorage }))
+await slide([4, 4], [8, 4])
+await click("Cut")
+await slide([8, 4])
+await click("Make the cut", "Next house")
+await slide([2, 3], [10, 3])
+await sleep(1000)
+await tab.kill()
+tab = await start(screen)
+
+const earlySteps = {
+  "a click on the wall": () => slide([1.5, 1]),
+  "muting": () => click("Mute"),
+  "choosing a door": () => click("Houses", "3"),
+}
+
+for (const [name, step] of Object.entries(earlySteps)) {
+  await tab.visit("/blank", "html")
+  await rewind(earlier)
+  const databases = await tab.run(async () => (await indexedDB.databases()).map(it => it.name))
+  const source = `(${holdDisk})(${JSON.stringify(databases)})`
+  const hold = await tab.send("Page.addScriptToEvaluateOnNewDocument", { source })
+  await tab.visit("/", "#board")
+  await tab.send("Page.removeScriptToEvaluateOnNewDocument", hold)
+
+  // The wall is there, and the latest work isn't back yet.
+  deepEqual(await tab.texts(".length"), ["1"], `${name} wasn't early`)
+  await step()
+  await freeDisk()
+
+  await tab.visit("/")
+  await click("Houses")
+  const doors = (await tab.texts(".door small")).slice(0, 3)
+  await click("2")
+  deepEqual(
+    { name, doors, lengths: await tab.texts(".length") },
+    { name, doors: ["★★★", "To do", "To do"], lengths: ["8"] },
+  )
+}
+
+await tab.kill()
