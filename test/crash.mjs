@@ -5,6 +5,7 @@ import { setTimeout as sleep } from "node:timers/promises"
 import { start } from "./support/chromium.mjs"
 
 const screen = { width: 1280, height: 760 }
+const [ctrl, shift] = [2, 8]
 let tab = await start(screen)
 
 const slide = async (from, to = from) => tab.drag(await tab.spot(...from), await tab.spot(...to))
@@ -56,6 +57,36 @@ const earlySteps = {
   "a click on the wall": () => slide([1.5, 1]),
   "muting": () => click("Mute"),
   "choosing a door": () => click("Houses", "3"),
+  "a stroke": () => slide([3, 3], [8, 3]),
+  "a cut": async () => {
+    await click("Cut")
+    await slide([1, 1])
+    await click("Make the cut")
+  },
+  "the keyboard": async () => {
+    await tab.run(() => document.querySelector("#board").focus())
+    for (const [key, modifiers] of [["a", 0], ["ArrowLeft", shift], ["z", ctrl]]) {
+      await tab.send("Input.dispatchKeyEvent", { type: "keyDown", key, modifiers })
+    }
+  },
+
+  // These reach even a button that's out of a person's reach.
+  "every button, and a yes to each question": async () => {
+    for (const button of await tab.run(() => [...document.querySelectorAll("main button").keys()])) {
+      await tab.run(it => document.querySelectorAll("main button")[it]?.click(), button)
+      await sleep(100)
+      await tab.run(() => document.querySelector("dialog .danger")?.click())
+    }
+  },
+
+  // The line from A to B isn't there when this lands, so it isn't meant to rub any of that out.
+  "a tap that ends once the work is back": async () => {
+    await click("Houses", "2")
+    const gap = await tab.spot(5.5, 3)
+    await tab.mouse("mousePressed", gap)
+    await freeDisk()
+    await tab.mouse("mouseReleased", gap)
+  },
 }
 
 for (const [name, step] of Object.entries(earlySteps)) {

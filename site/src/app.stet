@@ -3,6 +3,7 @@ import widgets/shortcuts
 import widgets/toasts
 import widgets/tooltips
 import ./rules/job { Job }
+import ./rules/progress { Progress }
 import ./rules/wording { practice_note }
 import ./state/commands
 import ./state/game
@@ -44,6 +45,10 @@ claim never uses Storage.set except [
   listening.toggle_mute,
   Storage.set_file,
 ]
+
+// Older work is never saved over what a crash has taken, before that's been put back.
+claim before Progress.apply(_, _, _, _) { game.has_latest_work() returned true }
+claim before Progress.go_to(_, _) { game.has_latest_work() returned true }
 
 claim never uses knocks.enter except [listening.play]
 

@@ -121,3 +121,10 @@ test "the mark is in the window and clear of the question, in any row and on any
     for key in ["down", "enter"] { tab.press_in(css("#board"), key) }
   }
 }
+
+test "the outcome has the focus when the page opens at a house that's been cut" {
+  tab = open_house(1)
+  cut(tab, 7, 3)
+  tab.reload()
+  expect tab.is_focused(css("#outcome"))
+}

@@ -82,7 +82,7 @@ export async function start({ width, height, isTouch = false }) {
       while (!await tab.run(it => document.querySelector(it) !== null, selector)) await sleep(10)
     },
 
-    async visit(path, selector = ".page:not([inert])") {
+    async visit(path, selector = "main:not([inert])") {
       await send("Page.navigate", { url: `http://127.0.0.1:${server.address().port}${path}` })
       await tab.waitFor(selector)
     },

@@ -22,6 +22,17 @@ live progress = storage.slot(
   on.outside_change: @history.clear(),
 )
 
+// After a crash the page opens with older work, and the latest is put back a moment later. Storage
+// does that before it answers for any file, which test/crash.mjs checks.
+pub var is_opening = true
+
+task wait_for_latest_work {
+  _ = await Storage.get_file("knock-on-the-pipes.work")
+  @is_opening = false
+}
+
+fn has_latest_work() -> Bool { not @is_opening }
+
 // What an earlier version saved matters only until there's newer work.
 live is_unreadable =
   @progress.is_unreadable or (@progress.found is none and @earlier_progress.is_unreadable)

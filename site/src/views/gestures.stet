@@ -26,7 +26,8 @@ var tapped: Point? = none
 pub var cursor = Spot(5, 2)
 
 // Two fingers are for zooming and moving the page, wherever they land. A finger's touchstart comes
-// after its pointerdown, so this drops its own press too, and nothing is held until all have lifted.
+// after its pointerdown, so this drops its own press too, and nothing is held until all have
+// lifted.
 task give_way_to_pinches {
   document.on_touchstart(event => if event.touches.size > 1 { cancel() }, passive: true)
 }
