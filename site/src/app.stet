@@ -66,7 +66,8 @@ view Page() {
     }
   >
     <Masthead/>
-    <main>
+    // A press on older work wouldn't mean the same once the latest is back.
+    <main inert={game.is_opening}>
       <section class="story">
         <h2>{game.call_out.name} " " <small>"{game.number} Solder Street"</small></h2>
         <p>{game.call_out.story}</p>

@@ -62,6 +62,7 @@ pub live next_hint = @work.next_hint(@house)
 pub live hinted_runs = @work.shown_runs(@house)
 
 fn apply(step: Step) {
+  if not has_latest_work() { return }
   (here, visited) = (@number, @house)
   @progress.change(it => it.apply(here, visited, step))
 }
@@ -95,6 +96,6 @@ pub fn start_over() {
 
 pub fn go_to(chosen: HouseNumber) {
   @number = chosen
-  @progress.change(it => it.go_to(chosen))
+  if has_latest_work() { @progress.change(it => it.go_to(chosen)) }
   @history.clear()
 }

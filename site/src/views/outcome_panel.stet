@@ -9,7 +9,15 @@ import ../state/visits
 pub view OutcomePanel(outcome: Outcome) {
   is_found = outcome.find == :cap
 
-  <section id="outcome" class="panel" class.found={is_found} tabindex="-1" autofocus>
+  // It can't take the focus while the page is opening, so the key draws it again afterward.
+  <section
+    id="outcome"
+    key={game.is_opening}
+    class="panel"
+    class.found={is_found}
+    tabindex="-1"
+    autofocus
+  >
     <h3>{headline(outcome.find)}</h3>
     if is_found {
       <ul>
