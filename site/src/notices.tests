@@ -1,6 +1,6 @@
 // No notice covers any part of a question.
 import test_tabs { BrowserTab, css }
-import ./helpers { aim_saw, draw, open_on_screen }
+import ./helpers { draw, move_cursor, open_on_screen }
 
 with test_tabs
 
@@ -13,18 +13,21 @@ fn is_in_window(tab: BrowserTab, target: Str, width: Int, height: Int) -> Bool {
 }
 
 // This asks each question in turn, in a house that has some chalk, and says yes to the first.
+// It asks by keyboard, since until then a notice may be over the tools.
 fn ask_each_question(tab: BrowserTab, check: fn()) {
-  tab.click("Hint")
+  tab.press_in("Hint", "enter")
   check()
   tab.click("Show a run")
   expect tab.count(css(".hint")) == 1
-  tab.click("Wipe the wall")
+  tab.press_in("Wipe the wall", "enter")
   check()
   tab.click("Keep the drawing")
-  aim_saw(tab, 10, 0)
+  tab.press_in("Cut", "enter")
+  move_cursor(tab, 10, 0)
+  tab.press_in(css("#board"), "enter")
   check()
   tab.click("Make the cut")
-  tab.click("Plaster over and start again")
+  tab.press_in("Plaster over and start again", "enter")
   check()
   tab.click("Keep the drawing")
 }
@@ -43,4 +46,30 @@ test "the notice about a failed save stays in view, and clear of each question" 
   })
 
   expect tab.is_visible(unsaved)
+}
+
+test "however many notices there are, all of a question can be seen, on any screen" {
+  set_time_limit(120s)
+  (width, height) = each((320, 568), (390, 800), (568, 320), (667, 375), (1280, 760))
+  is_full = each(false, true)
+  tab = open_on_screen(2, width, height)
+
+  // This brings a message that stays, and so does a failed save.
+  tab.store(:unsent, "knock-on-the-pipes.work", "spoiled")
+  tab.set_storage_full(is_full)
+  draw(tab, 1, 2, "r")
+
+  // These run into a window, an end that has its pipe, and the fireplace.
+  for (column, row, steps) in [(5, 2, "u"), (1, 2, "d"), (2, 4, "l")] {
+    draw(tab, column, row, steps)
+  }
+
+  expect tab.count(css(".toast")) == 4 and tab.is_visible(unsaved) == is_full
+
+  ask_each_question(tab, () => {
+    question = tab.bounding_box(css("dialog"))
+    notices = tab.bounding_boxes(css("#notices, #notices p, .toasts, .toast"))
+    expect notices.all(notice => not notice.overlaps(question))
+    expect is_in_window(tab, css("dialog, dialog h2, .confirm-buttons button"), width, height)
+  })
 }
