@@ -48,5 +48,20 @@ dialog.confirm::backdrop { background: #00000030 }
 /* On a zoomed page a question can fill the screen, so a swipe on it has to move the page. */
 dialog.confirm { overscroll-behavior: auto }
 
-/* A notice moves to the top meanwhile, since on a phone it would cover the answers. */
-:root:has(dialog.confirm) .toasts { --toasts-inset: 1rem 1rem auto auto }
+/* While it's open, Stet moves its own notices and the toasts into it. They go to the top of the
+   window, and get only the room that's above the question, so what won't fit is cut off at the top.
+   The toasts come with a height limit of their own, which this overrides. */
+dialog.confirm { anchor-name: --question; --top: 0.5rem }
+
+dialog.confirm :is(#notices, .toasts) {
+  --toasts-inset: var(--top) 1rem auto auto;
+  position-anchor: --question;
+  position-area: top span-all;
+  inset-block: var(--top) auto;
+  max-height: calc(100% - var(--top) - 0.5rem) !important;
+  align-content: unsafe end;
+  overflow: hidden;
+}
+
+/* This leaves room for the notice about a failed save. */
+dialog.confirm:has(#notices p) .toasts { --top: min(4.75rem, 100% - 0.5rem) }
