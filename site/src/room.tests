@@ -2,6 +2,7 @@
 import test_tabs { BrowserTab, css, open_blank_tab, wait }
 import ./helpers {
   SilentSpeaker, cut, draw, hear, open_house, start_again, strike_every_knock, take_hints, call_at,
+  open_on_screen,
 }
 import ./state/speaker { Speaker }
 
@@ -78,4 +79,16 @@ test "the tools fit on one row, with a mouse or a touch screen, and leave the re
   for part in ["#board", ".toolbar", "#count", "#current", "#advice"] {
     expect is_in_view(tab, part, height)
   }
+}
+
+test "long advice is all in view in practice, on a laptop with a touch screen" {
+  tab = open_on_screen(2, 1280, 760)
+  cut(tab, 10, 0)
+  start_again(tab)
+  draw(tab, 1, 2, "rrrrrrrr")
+  draw(tab, 4, 2, "dd")
+  hear(tab, "Knock on A")
+  expect tab.has_text(css("#advice p"), "Or look for a tee at that distance.")
+  expect tab.texts(css("#current")) == ["A: Differs at 5 m"]
+  for part in ["#board", "#count", "#current", "#advice"] { expect is_in_view(tab, part, 760) }
 }
