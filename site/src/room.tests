@@ -92,3 +92,71 @@ test "long advice is all in view in practice, on a laptop with a touch screen" {
   expect tab.texts(css("#current")) == ["A: Differs at 5 m"]
   for part in ["#board", "#count", "#current", "#advice"] { expect is_in_view(tab, part, 760) }
 }
+
+// How far the advice's last line or button reaches below the top of its panel.
+fn depth_of_advice(tab: BrowserTab) -> F64 {
+  last = tab.bounding_box(css("#advice > :last-child"))
+  last.y + last.height - tab.bounding_box(css("#advice")).y
+}
+
+test "the longest advice fits with every story, in practice, with a mouse or a touch screen" {
+  set_time_limit(120s)
+  (width, height) = each((390, 800), (1280, 760))
+  tab = open_on_screen(7, width, height, is_touch: each(false, true))
+
+  // No advice has more causes than this. Its first sentence could be a little longer, so there has
+  // to be room for another line.
+  for (column, row, steps) in [(8, 0, "lllll"), (5, 0, "dllll"), (4, 1, "dr")] {
+    draw(tab, column, row, steps)
+  }
+
+  tab.click("Shut valve 1")
+  hear(tab, "Knock on B")
+  expect tab.has_text(
+    css("#advice p"),
+    "branch it. Or check the shut valve at that distance. Or look for a tee",
+  )
+  needed = depth_of_advice(tab) + tab.bounding_box(css("#advice h3")).height
+
+  // On a phone the panel doesn't grow with its words.
+  if width == 390 { expect needed <= tab.bounding_box(css("#advice")).height }
+
+  // This is the one kind of advice that has a button.
+  call_at(tab, 4)
+  draw(tab, 0, 3, "rrrrrr")
+  draw(tab, 3, 3, "uuu")
+  tab.click("Shut valve 1")
+  hear(tab, "Knock on A")
+  expect tab.is_visible("Try that knock") and depth_of_advice(tab) <= needed
+
+  // Between them, these have every story, and every number of ends and valves.
+  for number in 1..=11 {
+    practice = "\{\"hints\": 0, \"drawing\": [], \"earlier_best\": 0}"
+    tab.store(
+      :unsent,
+      "knock-on-the-pipes.work",
+      "\{\"last_visited\": {number}, \"jobs\": [[{number}, {practice}]]}",
+    )
+    tab.reload()
+    tab.click("Knock on A")
+    expect tab.is_visible(css(".practice"))
+    for part in ["#board", "#count", "#current"] { expect is_in_view(tab, part, height) }
+    top = tab.bounding_box(css("#advice")).y - tab.bounding_box(css(".page")).y
+    expect top + needed <= F64(height)
+  }
+}
+
+test "after a practice cut, the count and the last word are in view with a touch screen" {
+  set_time_limit(120s)
+  (width, height) = each((390, 800), (1280, 760))
+  tab = open_on_screen(3, width, height)
+  cut(tab, 0, 0)
+  start_again(tab)
+  hear(tab, "Knock on A")
+
+  // This is a live pipe, which has the longest headline.
+  cut(tab, 5, 0)
+  for part in ["#board", "#count", "#current", ".bench > .panel"] {
+    expect is_in_view(tab, part, height)
+  }
+}
