@@ -7,8 +7,9 @@ main {
   align-items: start;
 }
 
-.story { grid-area: story; display: grid; gap: 0.25rem }
-.story h2 { font: 700 1.5rem var(--font-heading); color: var(--cream) }
+/* The advice is below this, so it's no larger on a touch screen. */
+.story { grid-area: story; display: grid; gap: 0.25rem; font-size: 0.875rem }
+.story h2 { margin: 0; font: 700 1.5rem var(--font-heading); color: var(--cream) }
 .story p { margin: 0 }
 .story .practice { color: var(--brass) }
 .story small { margin-left: 0.4rem; font: 0.85rem var(--font-sans); color: var(--muted-foreground); white-space: nowrap }
@@ -30,7 +31,7 @@ main {
   .page { padding: 0.25rem 0.6rem 1rem }
   main { display: flex; flex-direction: column; align-items: stretch; gap: 0.25rem; max-width: 40rem; margin: 0 auto }
   .story { gap: 0; font-size: 0.83rem; line-height: 1.05rem }
-  .story h2 { margin: 0; font-size: 1.15rem }
+  .story h2 { font-size: 1.15rem }
 
   /* The advice and the count come straight after the tools, and then the trace and the notebook. */
   .house, .bench, .pad { display: contents }

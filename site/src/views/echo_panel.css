@@ -24,6 +24,11 @@ strong { display: block; color: var(--foreground); font-weight: 600 }
   p { min-height: 3lh }
 }
 
+/* A touch screen's buttons are taller, and the advice needs that room back. */
+@media (pointer: coarse) {
+  section.panel { gap: 0.4rem; padding-block: 0.6rem }
+}
+
 @media (max-width: 56rem) {
   section.panel { gap: 0.25rem; padding: 0.25rem 1rem 0.6rem }
 }
