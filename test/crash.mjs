@@ -37,19 +37,33 @@ function holdDisk(names) {
 
 async function freeDisk() {
   await tab.run(() => { window.isDiskFree = true })
-  await sleep(1000)
+  await tab.waitFor("main:not([inert])")
+  await waitForDisk()
+}
+
+// A read of a database waits for the writes that were begun before it.
+async function waitForDisk() {
+  await sleep(500)
+  await tab.run(async () => {
+    const result = request => new Promise(resolve => request.onsuccess = () => resolve(request.result))
+    for (const { name } of await indexedDB.databases()) {
+      const database = await result(indexedDB.open(name)), [store] = database.objectStoreNames
+      await result(database.transaction(store).objectStore(store).count())
+      database.close()
+    }
+  })
 }
 
 await tab.visit("/")
 await slide([3, 4], [4, 4])
-await sleep(1000)
+await waitForDisk()
 const earlier = await tab.run(() => ({ ...localStorage }))
 await slide([4, 4], [8, 4])
 await click("Cut")
 await slide([8, 4])
 await click("Make the cut", "Next house")
 await slide([2, 3], [10, 3])
-await sleep(1000)
+await waitForDisk()
 await tab.kill()
 tab = await start(screen)
 
