@@ -1,7 +1,11 @@
-import test_tabs { css }
-import ./helpers { aim_saw, chalked_lengths, cut, draw, open_house, start_again }
+import test_tabs { css, wait }
+import ./helpers {
+  SilentSpeaker, aim_saw, chalked_lengths, cut, doors, drag, draw, hear, open_house, start_again,
+  tool_in_hand,
+}
+import ./state/speaker { Speaker }
 
-with test_tabs
+with test_tabs, Speaker = SilentSpeaker {}
 
 test "cutting at the cap wins, and shows the plumbing" {
   tab = open_house(1)
@@ -127,4 +131,39 @@ test "the outcome has the focus when the page opens at a house that's been cut" 
   cut(tab, 7, 3)
   tab.reload()
   expect tab.is_focused(css("#outcome"))
+}
+
+test "with the saw in hand, the ends and valves still work, and a drag does nothing" {
+  tab = open_house(4)
+  tab.press("x")
+  expect tool_in_hand(tab) == "Cut"
+  drag(tab, [(0.0, 3.0)])
+  drag(tab, [(6.0, 3.0)])
+  drag(tab, [(1.0, 3.0), (3.0, 3.0)])
+  wait(5s)
+  expect tab.count(css("dialog")) == 0 and chalked_lengths(tab) == []
+  expect tab.texts(css(".entry .name")) == ["A with no valve shut", "A with valve 1 shut"]
+
+  tab.click("Cut")
+  expect tool_in_hand(tab) == "Draw"
+  tab.press("e")
+  expect tool_in_hand(tab) == "Erase"
+  tab.press("p")
+  expect tool_in_hand(tab) == "Draw"
+}
+
+test "after the cut, Undo's key leaves the drawing and its stars" {
+  tab = open_house(2)
+  draw(tab, 1, 2, "rrrrrrrr")
+  draw(tab, 4, 2, "ddd")
+  chalked = tab.attribute(css(".chalk .line"), "d")
+  expect chalked_lengths(tab) == ["3", "5", "3"]
+  hear(tab, "Knock on A")
+  cut(tab, 4, 5)
+  for _ in 0..2 { tab.press("ctrl+z") }
+  expect tab.attribute(css(".old-chalk"), "d") == chalked
+  expect tab.texts(css("#current")) == ["A: Matches"]
+
+  tab.reload()
+  expect tab.attribute(css(".old-chalk"), "d") == chalked and doors(tab)[1] == "★★★"
 }

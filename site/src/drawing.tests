@@ -154,3 +154,28 @@ test "Undo's key does nothing behind the question about wiping, and works after 
   tab.press("ctrl+z")
   expect chalked_lengths(tab) == ["2"]
 }
+
+test "a drag across an obstacle chalks both sides of it, as one step for Undo" {
+  tab = open_house(3)
+  drag(tab, [(3.0, 1.0), (7.0, 1.0)])
+  expect tab.attribute(css(".chalk .line"), "d") == "M240 180L300 180M420 180L480 180"
+  expect chalked_lengths(tab) == ["1", "1"] and tab.is_visible("No pipe can cross the porthole.")
+  tab.click("Undo")
+  expect chalked_lengths(tab) == []
+}
+
+test "Redo brings back what Undo took, until there's a new stroke" {
+  tab = open_house(1)
+  drag(tab, [(2.0, 3.0), (4.0, 3.0)])
+  drag(tab, [(4.0, 3.0), (7.0, 3.0)])
+  tab.press("ctrl+z")
+  expect chalked_lengths(tab) == ["2"]
+  tab.press("ctrl+shift+z")
+  expect chalked_lengths(tab) == ["5"]
+
+  tab.press("ctrl+z")
+  drag(tab, [(4.0, 3.0), (4.0, 2.0)])
+  expect chalked_lengths(tab) == ["3"] and tab.is_disabled("Redo")
+  tab.press("ctrl+shift+z")
+  expect chalked_lengths(tab) == ["3"]
+}

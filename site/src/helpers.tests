@@ -71,6 +71,10 @@ pub fn draw(tab: BrowserTab, column: Int, row: Int, steps: Str) {
 
 pub fn chalked_lengths(tab: BrowserTab) -> List<Text> { tab.texts(css(".length")) }
 
+pub fn tool_in_hand(tab: BrowserTab) -> Text {
+  tab.texts(css(".toolbar [aria-pressed=true]")).join(" and ")
+}
+
 // Whether the hints show just these runs, each of which is given as its spots.
 pub fn shows_hints(tab: BrowserTab, runs: [List<Spot>]) -> Bool {
   tab.count(css(".hint")) == runs.size

@@ -1,5 +1,5 @@
 import test_tabs { css, wait }
-import ./helpers { SilentSpeaker, call_at, cut, draw, open_house, spikes, start_again }
+import ./helpers { SilentSpeaker, call_at, cut, draw, hear, open_house, spikes, start_again }
 import ./state/speaker { Speaker }
 
 with test_tabs, Speaker = SilentSpeaker {}
@@ -123,4 +123,17 @@ test "a knock that's been struck is never waited for again, even if it was cut s
   call_at(tab, 3)
   tab.click("Knock on A")
   expect spikes(tab, "wall") == []
+}
+
+test "the arrow keys stop at each end of the trace" {
+  tab = open_house(5)
+  hear(tab, "Knock on B")
+  for _ in 0..20 { tab.press_in(css("#trace"), "right") }
+  expect tab.texts(css("#reading"))
+    == ["Beat 32, or 16 m out and back. The wall returns nothing, and your drawing nothing."]
+  for _ in 0..6 { tab.press_in(css("#trace"), "left") }
+  expect tab.texts(css("#reading"))
+    == ["Beat 20, or 10 m out and back. The wall returns a peak of 44%, and your drawing nothing."]
+  for _ in 0..20 { tab.press_in(css("#trace"), "left") }
+  expect tab.texts(css("#reading strong")) == ["Beat 2, or 1 m out and back."]
 }

@@ -1,5 +1,8 @@
 import test_tabs { BrowserTab, css, open_tab }
-import ./helpers { SilentSpeaker, call_at, cut, doors, draw, open_house, shows_hints, start_again }
+import ./helpers {
+  SilentSpeaker, call_at, chalked_lengths, cut, doors, drag, draw, open_house, shows_hints,
+  start_again, take_hints,
+}
 import ./rules/helpers as rules_helpers { path }
 import ./state/speaker { Speaker }
 
@@ -78,4 +81,28 @@ test "after any three tries, the door has shown the best so far, and only the fi
     start_again(tab)
     expect doors(tab)[0] == door
   }
+}
+
+test "after a miss with hints, practice starts clean, and the hints can be taken again" {
+  tab = open_house(3)
+  take_hints(tab, 2)
+  tab.click("Chalk the hints")
+  expect chalked_lengths(tab) == ["8"]
+  cut(tab, 6, 2)
+  expect tab.is_visible("Fetch a bucket: that pipe was full")
+  expect tab.is_visible("The cap was 4 m away, counting along rows and columns.")
+  expect doors(tab)[2] == "Missed"
+
+  start_again(tab)
+  expect shows_hints(tab, []) and chalked_lengths(tab) == []
+  for _ in 0..2 {
+    tab.click("Hint")
+    expect tab.count(css("dialog")) == 0
+  }
+
+  tab.click("Chalk the hints")
+  expect chalked_lengths(tab) == ["8"]
+  drag(tab, [(6.0, 2.0), (2.0, 2.0)])
+  cut(tab, 2, 2)
+  expect doors(tab)[2] == "★☆☆"
 }

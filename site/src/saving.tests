@@ -1,5 +1,8 @@
 import test_tabs { TabStorageArea, css, open_tab, wait }
-import ./helpers { aim_saw, chalked_lengths, draw, open_house }
+import ./helpers {
+  aim_saw, call_at, chalked_lengths, cut, doors, draw, open_house, shows_hints, start_again,
+}
+import ./rules/helpers as rules_helpers { path }
 
 with test_tabs
 
@@ -71,4 +74,28 @@ test "the message doesn't cover a question, on a phone either way up" {
   message = tab.bounding_box(css("[data-kind=error]"))
   expect 0.0 <= message.y and message.y + message.height <= F64(height)
   expect not message.overlaps(tab.bounding_box(css("dialog")))
+}
+
+test "work is saved as just this text, and is read back from it" {
+  work = [
+    `{"last_visited":4,"jobs":[[4,{"drawing":[{"from":{"column":0,"row":3},"to":{"column":1,"row":3}},`,
+    `{"from":{"column":1,"row":3},"to":{"column":2,"row":3}},`,
+    `{"from":{"column":2,"row":3},"to":{"column":3,"row":3}}],`,
+    `"hints":1,"picked":[1],"earlier_best":2}],`,
+    `[1,{"drawing":[],"hints":0,"picked":[],"cut":{"column":7,"row":3}}]]}`,
+  ].join("")
+
+  tab = open_house(4)
+  cut(tab, 3, 0)
+  start_again(tab)
+  draw(tab, 0, 3, "rrr")
+  tab.click("Hint")
+  call_at(tab, 1)
+  cut(tab, 7, 3)
+  call_at(tab, 4)
+  expect tab.stored(:unsent, work_key) == work
+
+  tab.reload()
+  expect chalked_lengths(tab) == ["3"] and shows_hints(tab, [path(3, 3, "rrr")])
+  expect tab.is_visible(css(".practice")) and doors(tab)[..4] == ["★★☆", "To do", "To do", "★★☆"]
 }

@@ -1,6 +1,7 @@
 import test_tabs { TabStorageArea, css, open_tab }
 import ./helpers {
-  SilentSpeaker, call_at, chalked_lengths, cut, doors, draw, open_house, start_again,
+  SilentSpeaker, call_at, chalked_lengths, cut, doors, draw, hear, open_house, start_again,
+  tool_in_hand,
 }
 import ./state/speaker { Speaker }
 
@@ -104,4 +105,21 @@ test "a drawing and a cut outlast a browser that's killed" {
 
   tab.reload()
   expect tab.count(css(".earned")) == 3
+}
+
+test "choosing this house's door changes nothing, and coming back from another starts afresh" {
+  tab = open_house(4)
+  draw(tab, 0, 3, "rr")
+  tab.click("Shut valve 1")
+  hear(tab, "Knock on A")
+  tab.click("Erase")
+  call_at(tab, 4)
+  expect tab.count(css(".valve.shut")) == 1
+  expect tab.texts(css("#current")) == ["A with valve 1 shut: Differs at 2 m"]
+  expect tool_in_hand(tab) == "Erase" and tab.is_enabled("Undo")
+
+  for number in [5, 4] { call_at(tab, number) }
+  expect tab.count(css(".valve.shut")) == 0
+  expect tool_in_hand(tab) == "Draw" and tab.is_disabled("Undo")
+  expect chalked_lengths(tab) == ["2"] and tab.texts(css(".entry .name")) == ["A with valve 1 shut"]
 }
