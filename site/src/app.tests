@@ -1,7 +1,7 @@
 import test_tabs { css, open_tab }
 import ./helpers {
-  SilentSpeaker, chalked_lengths, cut, drag, draw, hear, move_cursor, open_house, start_again,
-  strike_every_knock,
+  SilentSpeaker, chalked_lengths, cut, drag, draw, hear, is_on_first_screen, move_cursor,
+  open_house, open_on_screen, start_again, strike_every_knock,
 }
 import ./state/speaker { Speaker }
 
@@ -28,17 +28,15 @@ test "the shortcuts do what the handbook says" {
 }
 
 test "the house, the trace and the advice fit a laptop together, and the page fits a phone" {
-  tab = open_house(6)
+  tab = open_on_screen(6, 1280, 720, :mouse)
   is_practice = each(false, true)
   if is_practice {
     cut(tab, 1, 0)
     start_again(tab)
   }
 
-  tab.resize(1280, 720)
   for part in ["#board", ".toolbar", "#trace", "#advice"] {
-    box = tab.bounding_box(css(part))
-    expect box.y + box.height <= 720.0
+    expect is_on_first_screen(tab, part, 720)
   }
 
   tab.resize(360, 740)

@@ -1,7 +1,7 @@
 import test_tabs { BrowserTab, css, wait }
 import ./helpers {
   SilentSpeaker, call_at, chalked_lengths, cut, doors, drag, draw, hear, open_house, point_at,
-  shows_hints, spikes, start_again, strike_every_knock, take_hints,
+  results, shows_hints, spikes, start_again, strike_every_knock, take_hints,
 }
 import ./rules/grid { Spot }
 import ./rules/helpers as rules_helpers { laid, path }
@@ -21,8 +21,6 @@ fn is_drawn(tab: BrowserTab, paths: [List<Spot>]) -> Bool {
   chalk_line(tab).split('M').list().sorted()
     == path_of(laid(paths).pipes).split('M').list().sorted()
 }
-
-fn results(tab: BrowserTab) -> List<Text> { tab.texts(css(".entry .result")) }
 
 test "a hint chalks nothing until the button is pressed, which asks nothing and takes no hint" {
   run = path(1, 2, "rrr")

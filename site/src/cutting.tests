@@ -1,7 +1,7 @@
 import test_tabs { css, wait }
 import ./helpers {
-  SilentSpeaker, aim_saw, chalked_lengths, cut, doors, drag, draw, hear, open_house, start_again,
-  tool_in_hand,
+  SilentSpeaker, aim_saw, chalked_lengths, cut, doors, drag, draw, hear, is_inside_window,
+  open_house, open_on_screen, put_finger, start_again, tool_in_hand,
 }
 import ./state/speaker { Speaker }
 
@@ -74,10 +74,9 @@ test "hints show the real runs but not the branch, and cost a star" {
 }
 
 test "a finger's tap only asks about the cut, and a stray Enter doesn't make it" {
-  tab = open_house(1)
-  tab.resize(390, 700)
+  tab = open_on_screen(1, 390, 700, :mouse)
   tab.click("Cut")
-  tab.finger_down(css("#board"), 600.0, 420.0)
+  put_finger(tab, 9.0, 5.0)
   tab.finger_up()
   expect tab.has_text(css("dialog"), "column 10, row 6")
   tab.press("enter")
@@ -105,8 +104,7 @@ test "a late yes to starting again doesn't erase what another tab has drawn sinc
 }
 
 test "on a phone that's on its side, the question doesn't hide the mark that it asks about" {
-  tab = open_house(2)
-  tab.resize(844, 390)
+  tab = open_on_screen(2, 844, 390, :mouse)
   aim_saw(tab, 4, 5)
   expect not tab.bounding_box(css("dialog")).overlaps(tab.bounding_box(css(".aim")))
 }
@@ -114,13 +112,11 @@ test "on a phone that's on its side, the question doesn't hide the mark that it 
 test "the mark is in the window and clear of the question, in any row and on any screen" {
   set_time_limit(120s)
   (width, height) = each((667, 320), (932, 370), (360, 480), (1280, 560))
-  tab = open_house(1)
-  tab.resize(width, height)
+  tab = open_on_screen(1, width, height, :mouse)
   aim_saw(tab, 7, 0)
   for _ in 0..6 {
-    mark = tab.bounding_box(css(".aim"))
-    expect 0.0 <= mark.y and mark.y + mark.height <= F64(height)
-    expect not tab.bounding_box(css("dialog")).overlaps(mark)
+    expect is_inside_window(tab, css(".aim"), width, height)
+    expect not tab.bounding_box(css("dialog")).overlaps(tab.bounding_box(css(".aim")))
     tab.click("Keep listening")
     for key in ["down", "enter"] { tab.press_in(css("#board"), key) }
   }

@@ -1,5 +1,5 @@
 import test_tabs { css }
-import ./helpers { chalked_lengths, drag, draw, open_house, point_at }
+import ./helpers { chalked_lengths, drag, draw, open_house, point_at, put_finger, slide_finger }
 
 with test_tabs
 
@@ -34,8 +34,8 @@ test "an interrupted stroke leaves no mark" {
   tab.pointer_up()
   expect chalked_lengths(tab) == []
 
-  tab.finger_down(css("#board"), 180.0, 300.0)
-  tab.finger_move(css("#board"), 300.0, 300.0)
+  put_finger(tab, 2.0, 3.0)
+  slide_finger(tab, 4.0, 3.0)
   expect chalked_lengths(tab) == ["2"]
   tab.cancel_touch()
   expect chalked_lengths(tab) == [] and tab.is_disabled("Undo")

@@ -13,21 +13,51 @@ pub SilentSpeaker is Speaker {
   fn stop(self) {}
 }
 
+// These are spelled here and not imported, so a test fails if the page's keys change.
+pub const work_key = "knock-on-the-pipes.work"
+pub const earlier_work_key = "knock-on-the-pipes"
+
+pub fn saved_work(tab: BrowserTab) -> Text? { tab.stored(:unsent, work_key) }
+
+// The page hears this as another tab's save.
+pub fn store_work(tab: BrowserTab, work: Str) { tab.store(:unsent, work_key, work) }
+
+pub fn reload_with(tab: BrowserTab, work: Str) {
+  store_work(tab, work)
+  tab.reload()
+}
+
 pub fn open_house(number: Int) -> BrowserTab { reopen_at(open_tab("/"), number) }
 
-pub fn open_on_screen(number: Int, width: Int, height: Int, is_touch: Bool = true) -> BrowserTab {
+pub type Pointer = mouse | touch
+
+pub fn open_on_screen(number: Int, width: Int, height: Int, pointer: Pointer) -> BrowserTab {
   tab = open_blank_tab()
-  if is_touch { tab.add_touch_screen() }
+  if pointer == :touch { tab.add_touch_screen() }
   tab.resize(width, height)
   tab.visit("/")
   reopen_at(tab, number)
 }
 
 fn reopen_at(tab: BrowserTab, number: Int) -> BrowserTab {
-  tab.store(:unsent, "knock-on-the-pipes.work", "\{\"last_visited\": {number}}")
-  tab.reload()
+  reload_with(tab, "\{\"last_visited\": {number}}")
   tab.set_frame_rate(10)
   tab
+}
+
+// Whether all that the target matches is wholly in the window, as the page is scrolled now.
+pub fn is_inside_window(tab: BrowserTab, target: Str, width: Int, height: Int) -> Bool {
+  boxes = tab.bounding_boxes(target)
+  not boxes.is_empty() and boxes.all(box => {
+    0.0 <= box.x <= F64(width) - box.width and 0.0 <= box.y <= F64(height) - box.height
+  })
+}
+
+// Whether the part can be seen whole without scrolling. It's measured from the top of the page, so
+// it makes no difference if a click has scrolled that.
+pub fn is_on_first_screen(tab: BrowserTab, part: Str, height: Int) -> Bool {
+  box = tab.bounding_box(css(part))
+  box.y + box.height - tab.bounding_box(css(".page")).y <= F64(height)
 }
 
 // Reads a line of the trace back, as each spike's beat and its height in the picture.
@@ -39,8 +69,24 @@ pub fn spikes(tab: BrowserTab, line: Str) -> List<(Int, Int)> {
   })
 }
 
+// The tests work this out for themselves, so that it checks views/geometry.stet.
+fn place_in_picture(column: F64, row: F64) -> (F64, F64) {
+  (60.0 + 60.0 * column, 120.0 + 60.0 * row)
+}
+
 pub fn point_at(tab: BrowserTab, column: F64, row: F64) {
-  tab.point_at(css("#board"), 60.0 + 60.0 * column, 120.0 + 60.0 * row)
+  (x, y) = place_in_picture(column, row)
+  tab.point_at(css("#board"), x, y)
+}
+
+pub fn put_finger(tab: BrowserTab, column: F64, row: F64, finger: Int = 1) {
+  (x, y) = place_in_picture(column, row)
+  tab.finger_down(css("#board"), x, y, finger: finger)
+}
+
+pub fn slide_finger(tab: BrowserTab, column: F64, row: F64, finger: Int = 1) {
+  (x, y) = place_in_picture(column, row)
+  tab.finger_move(css("#board"), x, y, finger: finger)
 }
 
 // Presses the pointer at the first of these places, and lets go at the last.
@@ -70,6 +116,9 @@ pub fn draw(tab: BrowserTab, column: Int, row: Int, steps: Str) {
 }
 
 pub fn chalked_lengths(tab: BrowserTab) -> List<Text> { tab.texts(css(".length")) }
+
+// Reads the result on each line of the notebook.
+pub fn results(tab: BrowserTab) -> List<Text> { tab.texts(css(".entry .result")) }
 
 pub fn tool_in_hand(tab: BrowserTab) -> Text {
   tab.texts(css(".toolbar [aria-pressed=true]")).join(" and ")

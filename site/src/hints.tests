@@ -1,6 +1,6 @@
 import json
 import test_tabs { BrowserTab, css, wait }
-import ./helpers { cut, draw, open_house, shows_hints, start_again }
+import ./helpers { cut, draw, open_house, shows_hints, start_again, store_work }
 import ./rules/grid { Spot }
 import ./rules/helpers as rules_helpers { laid, path }
 
@@ -87,11 +87,7 @@ test "whichever runs are chalked, the button asks the same, and the hints show t
   // Each of the others lacks just its last meter.
   drawing = laid(chalked + others.map(run => run[..run.size - 1].list()))
   tab = open_house(4)
-  tab.store(
-    :unsent,
-    "knock-on-the-pipes.work",
-    "\{\"jobs\": [[4, \{\"hints\": 0, \"drawing\": {json.encode(drawing)}}]]}",
-  )
+  store_work(tab, "\{\"jobs\": [[4, \{\"hints\": 0, \"drawing\": {json.encode(drawing)}}]]}")
 
   expect tab.attribute("Hint", "data-tip")
     == "Shows one real run of pipe. Taking any hints costs a star."
@@ -116,11 +112,7 @@ test "whichever runs are chalked, the button asks the same, and the hints show t
 
 test "after older hints, which were only counted, the next one passes over those too" {
   tab = open_house(4)
-  tab.store(
-    :unsent,
-    "knock-on-the-pipes.work",
-    `{"last_visited": 4, "jobs": [[4, {"hints": 2, "drawing": []}]]}`,
-  )
+  store_work(tab, `{"last_visited": 4, "jobs": [[4, {"hints": 2, "drawing": []}]]}`)
   draw(tab, 6, 3, "r")
   tab.click("Hint")
   tab.reload()

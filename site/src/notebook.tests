@@ -1,15 +1,13 @@
 import test_tabs { BrowserTab, css, open_tab, wait }
 import ./helpers {
-  SilentSpeaker, call_at, chalked_lengths, cut, doors, draw, hear, open_house, point_at, spikes,
-  start_again,
+  SilentSpeaker, call_at, chalked_lengths, cut, doors, draw, hear, open_house, point_at,
+  reload_with, results, saved_work, spikes, start_again,
 }
 import ./state/speaker { Speaker }
 
 with test_tabs, Speaker = SilentSpeaker {}
 
 fn lines(tab: BrowserTab) -> List<Text> { tab.texts(css(".entry")) }
-
-fn results(tab: BrowserTab) -> List<Text> { tab.texts(css(".entry .result")) }
 
 fn count(tab: BrowserTab) -> Text { tab.texts(css("#count"))[0] }
 
@@ -135,11 +133,10 @@ test "tabs that knock at the same time fill one notebook, and leave other houses
 test "older saved work opens with an empty notebook, and knocking doesn't write to it" {
   work = `{"last_visited": 2, "jobs": [[2, {"hints": 1, "drawing": []}]]}`
   tab = open_tab("/")
-  tab.store(:unsent, "knock-on-the-pipes.work", work)
-  tab.reload()
+  reload_with(tab, work)
   expect lines(tab) == [] and tab.count(css(".hint")) == 1
   hear(tab, "Knock on A")
-  expect lines(tab).size == 1 and tab.stored(:unsent, "knock-on-the-pipes.work") == work
+  expect lines(tab).size == 1 and saved_work(tab) == work
 }
 
 test "a knock is on disk as soon as it's struck, and is kept even if its record is damaged" {
@@ -163,7 +160,7 @@ test "if the device is full, the page says so and the notebook lasts for this vi
 test "choosing a line stops the sound, sets the valves and shows all of that knock" {
   tab = open_house(4)
   draw(tab, 0, 3, "rr")
-  work = tab.stored(:unsent, "knock-on-the-pipes.work")
+  work = saved_work(tab)
   tab.click("Shut valve 1")
   hear(tab, "Knock on A")
   whole = spikes(tab, "wall")
@@ -183,7 +180,7 @@ test "choosing a line stops the sound, sets the valves and shows all of that kno
   expect chosen(tab) == ["A with valve 1 shut"] and count(tab) == "0 of 3 match, 3 untried"
   wait(1s)
   expect tab.count(css(".playhead")) == 0
-  expect tab.stored(:unsent, "knock-on-the-pipes.work") == work and not tab.is_disabled("Undo")
+  expect saved_work(tab) == work and not tab.is_disabled("Undo")
 }
 
 test "choosing the line that's being heard cuts it short" {

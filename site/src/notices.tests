@@ -1,16 +1,10 @@
 // No notice covers any part of a question.
 import test_tabs { BrowserTab, css }
-import ./helpers { draw, move_cursor, open_on_screen }
+import ./helpers { draw, is_inside_window, move_cursor, open_on_screen, store_work }
 
 with test_tabs
 
 const unsaved = "Your changes couldn't be saved on this device."
-
-fn is_in_window(tab: BrowserTab, target: Str, width: Int, height: Int) -> Bool {
-  tab.bounding_boxes(target).all(box => {
-    0.0 <= box.x <= F64(width) - box.width and 0.0 <= box.y <= F64(height) - box.height
-  })
-}
 
 // This asks each question in turn, in a house that has some chalk, and says yes to the first.
 // It asks by keyboard, since until then a notice may be over the tools.
@@ -35,14 +29,14 @@ fn ask_each_question(tab: BrowserTab, check: fn()) {
 test "the notice about a failed save stays in view, and clear of each question" {
   set_time_limit(120s)
   (width, height) = each((390, 800), (844, 390), (1280, 760))
-  tab = open_on_screen(2, width, height)
+  tab = open_on_screen(2, width, height, :touch)
   tab.set_storage_full(true)
   draw(tab, 1, 2, "rrr")
 
   ask_each_question(tab, () => {
     notice = css("#notices p", showing: unsaved)
     expect not tab.bounding_box(notice).overlaps(tab.bounding_box(css("dialog")))
-    expect is_in_window(tab, notice, width, height)
+    expect is_inside_window(tab, notice, width, height)
   })
 
   expect tab.is_visible(unsaved)
@@ -52,10 +46,10 @@ test "however many notices there are, all of a question can be seen, on any scre
   set_time_limit(120s)
   (width, height) = each((320, 568), (390, 800), (568, 320), (667, 375), (1280, 760))
   is_full = each(false, true)
-  tab = open_on_screen(2, width, height)
+  tab = open_on_screen(2, width, height, :touch)
 
   // This brings a message that stays, and so does a failed save.
-  tab.store(:unsent, "knock-on-the-pipes.work", "spoiled")
+  store_work(tab, "spoiled")
   tab.set_storage_full(is_full)
   draw(tab, 1, 2, "r")
 
@@ -70,6 +64,6 @@ test "however many notices there are, all of a question can be seen, on any scre
     question = tab.bounding_box(css("dialog"))
     notices = tab.bounding_boxes(css("#notices, #notices p, .toasts, .toast"))
     expect notices.all(notice => not notice.overlaps(question))
-    expect is_in_window(tab, css("dialog, dialog h2, .confirm-buttons button"), width, height)
+    expect is_inside_window(tab, css("dialog, dialog h2, .confirm-buttons button"), width, height)
   })
 }

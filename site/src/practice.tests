@@ -1,7 +1,7 @@
 import test_tabs { BrowserTab, css, open_tab }
 import ./helpers {
-  SilentSpeaker, call_at, chalked_lengths, cut, doors, drag, draw, open_house, shows_hints,
-  start_again, take_hints,
+  SilentSpeaker, call_at, chalked_lengths, cut, doors, drag, draw, open_house, reload_with,
+  shows_hints, start_again, take_hints,
 }
 import ./rules/helpers as rules_helpers { path }
 import ./state/speaker { Speaker }
@@ -28,23 +28,18 @@ test "copying the plumbing after a miss is practice, and earns one star" {
 
 test "in older work, a cut was the first try and keeps its stars, and hints show what they did" {
   tab = open_tab("/")
-  tab.store(
-    :unsent,
-    "knock-on-the-pipes.work",
-    """
-      \{"last_visited": 6, "jobs": [
-        [1, \{"hints": 0, "cut": \{"column": 7, "row": 3}, "drawing": [
-          \{"from": \{"column": 2, "row": 3}, "to": \{"column": 3, "row": 3}},
-          \{"from": \{"column": 3, "row": 3}, "to": \{"column": 4, "row": 3}},
-          \{"from": \{"column": 4, "row": 3}, "to": \{"column": 5, "row": 3}},
-          \{"from": \{"column": 5, "row": 3}, "to": \{"column": 6, "row": 3}},
-          \{"from": \{"column": 6, "row": 3}, "to": \{"column": 7, "row": 3}}
-        ]}],
-        [6, \{"hints": 2, "drawing": []}]
-      ]}
-      """,
-  )
-  tab.reload()
+  reload_with(tab, """
+    \{"last_visited": 6, "jobs": [
+      [1, \{"hints": 0, "cut": \{"column": 7, "row": 3}, "drawing": [
+        \{"from": \{"column": 2, "row": 3}, "to": \{"column": 3, "row": 3}},
+        \{"from": \{"column": 3, "row": 3}, "to": \{"column": 4, "row": 3}},
+        \{"from": \{"column": 4, "row": 3}, "to": \{"column": 5, "row": 3}},
+        \{"from": \{"column": 5, "row": 3}, "to": \{"column": 6, "row": 3}},
+        \{"from": \{"column": 6, "row": 3}, "to": \{"column": 7, "row": 3}}
+      ]}],
+      [6, \{"hints": 2, "drawing": []}]
+    ]}
+    """)
   expect shows_hints(tab, [path(0, 0, "ddd"), path(0, 3, "rr")])
   expect not tab.is_visible(practice_note)
   expect doors(tab)[0] == "★★★" and doors(tab)[5] == "To do"

@@ -1,39 +1,33 @@
 // What's in view together, on the two screens that the notebook has to fit.
-import test_tabs { BrowserTab, css, open_blank_tab, wait }
+import test_tabs { BrowserTab, css, wait }
 import ./helpers {
-  SilentSpeaker, cut, draw, hear, open_house, start_again, strike_every_knock, take_hints, call_at,
-  open_on_screen,
+  Pointer, SilentSpeaker, call_at, cut, draw, hear, is_on_first_screen, open_on_screen, reload_with,
+  start_again, strike_every_knock, take_hints,
 }
 import ./state/speaker { Speaker }
 
 with test_tabs, Speaker = SilentSpeaker {}
-
-fn is_in_view(tab: BrowserTab, part: Str, height: Int) -> Bool {
-  // This is measured from the top of the page, in case a click has scrolled it.
-  box = tab.bounding_box(css(part))
-  box.y + box.height - tab.bounding_box(css(".page")).y <= F64(height)
-}
 
 test "the wall, the count, the knock's result and the advice are in view together" {
   set_time_limit(120s)
   (width, height) = each((390, 800), (1280, 760))
 
   // This house has the longest story, and practice adds to it.
-  tab = open_house(3)
-  tab.resize(width, height)
+  tab = open_on_screen(3, width, height, :mouse)
   hear(tab, "Knock on A")
   cut(tab, 0, 0)
-  for part in ["#board", "#count", "#current"] { expect is_in_view(tab, part, height) }
+  for part in ["#board", "#count", "#current"] { expect is_on_first_screen(tab, part, height) }
   start_again(tab)
   tab.click("Knock on A")
-  for part in ["#board", "#count", "#current", "#advice"] { expect is_in_view(tab, part, height) }
+  for part in ["#board", "#count", "#current", "#advice"] {
+    expect is_on_first_screen(tab, part, height)
+  }
 }
 
 test "new lines move neither the wall nor the big trace, and nothing is cut off" {
   set_time_limit(120s)
   (width, height) = each((360, 740), (390, 800), (1024, 768), (1280, 760))
-  tab = open_house(6)
-  tab.resize(width, height)
+  tab = open_on_screen(6, width, height, :mouse)
   before = tab.bounding_boxes(css("#board, #trace"))
   strike_every_knock(tab)
   expect tab.bounding_boxes(css("#board, #trace")) == before
@@ -41,12 +35,11 @@ test "new lines move neither the wall nor the big trace, and nothing is cut off"
   expect tab.count(css(".entry .result")) == 16 and tab.count(css(".valve-note")) == 10
   expect tab.bounding_boxes(css("#board, #trace")) == before
   expect not tab.overflows_horizontally(css("html, #tally, #notebook, .entry"))
-  for part in ["#count", "#current"] { expect is_in_view(tab, part, height) }
+  for part in ["#count", "#current"] { expect is_on_first_screen(tab, part, height) }
 }
 
 test "a phone has room for long advice, without moving the trace" {
-  tab = open_house(2)
-  tab.resize(390, 800)
+  tab = open_on_screen(2, 390, 800, :mouse)
   before = tab.bounding_box(css("#trace"))
   hear(tab, "Knock on A")
   draw(tab, 1, 2, "rrrrrrrr")
@@ -60,12 +53,7 @@ test "a phone has room for long advice, without moving the trace" {
 test "the tools fit on one row, with a mouse or a touch screen, and leave the rest in view" {
   set_time_limit(120s)
   (width, height) = each((360, 740), (390, 800), (1280, 760))
-  tab = open_blank_tab()
-  if each(false, true) { tab.add_touch_screen() }
-  tab.resize(width, height)
-  tab.visit("/")
-  tab.set_frame_rate(10)
-  call_at(tab, 8)
+  tab = open_on_screen(8, width, height, each(Pointer.all))
   hear(tab, "Knock on A")
   take_hints(tab, 8)
   tab.click("Chalk the hints")
@@ -77,12 +65,12 @@ test "the tools fit on one row, with a mouse or a touch screen, and leave the re
   // None is too small to hit.
   expect boxes.all(box => box.width >= 28.0 and box.height >= 32.0)
   for part in ["#board", ".toolbar", "#count", "#current", "#advice"] {
-    expect is_in_view(tab, part, height)
+    expect is_on_first_screen(tab, part, height)
   }
 }
 
 test "long advice is all in view in practice, on a laptop with a touch screen" {
-  tab = open_on_screen(2, 1280, 760)
+  tab = open_on_screen(2, 1280, 760, :touch)
   cut(tab, 10, 0)
   start_again(tab)
   draw(tab, 1, 2, "rrrrrrrr")
@@ -90,7 +78,9 @@ test "long advice is all in view in practice, on a laptop with a touch screen" {
   hear(tab, "Knock on A")
   expect tab.has_text(css("#advice p"), "Or look for a tee at that distance.")
   expect tab.texts(css("#current")) == ["A: Differs at 5 m"]
-  for part in ["#board", "#count", "#current", "#advice"] { expect is_in_view(tab, part, 760) }
+  for part in ["#board", "#count", "#current", "#advice"] {
+    expect is_on_first_screen(tab, part, 760)
+  }
 }
 
 // How far the advice's last line or button reaches below the top of its panel.
@@ -102,7 +92,7 @@ fn depth_of_advice(tab: BrowserTab) -> F64 {
 test "the longest advice fits with every story, in practice, with a mouse or a touch screen" {
   set_time_limit(120s)
   (width, height) = each((390, 800), (1280, 760))
-  tab = open_on_screen(7, width, height, is_touch: each(false, true))
+  tab = open_on_screen(7, width, height, each(Pointer.all))
 
   // No advice has more causes than this. Its first sentence could be a little longer, so there has
   // to be room for another line.
@@ -132,15 +122,10 @@ test "the longest advice fits with every story, in practice, with a mouse or a t
   // Between them, these have every story, and every number of ends and valves.
   for number in 1..=11 {
     practice = "\{\"hints\": 0, \"drawing\": [], \"earlier_best\": 0}"
-    tab.store(
-      :unsent,
-      "knock-on-the-pipes.work",
-      "\{\"last_visited\": {number}, \"jobs\": [[{number}, {practice}]]}",
-    )
-    tab.reload()
+    reload_with(tab, "\{\"last_visited\": {number}, \"jobs\": [[{number}, {practice}]]}")
     tab.click("Knock on A")
     expect tab.is_visible(css(".practice"))
-    for part in ["#board", "#count", "#current"] { expect is_in_view(tab, part, height) }
+    for part in ["#board", "#count", "#current"] { expect is_on_first_screen(tab, part, height) }
     top = tab.bounding_box(css("#advice")).y - tab.bounding_box(css(".page")).y
     expect top + needed <= F64(height)
   }
@@ -149,7 +134,7 @@ test "the longest advice fits with every story, in practice, with a mouse or a t
 test "after a practice cut, the count and the last word are in view with a touch screen" {
   set_time_limit(120s)
   (width, height) = each((390, 800), (1280, 760))
-  tab = open_on_screen(3, width, height)
+  tab = open_on_screen(3, width, height, :touch)
   cut(tab, 0, 0)
   start_again(tab)
   hear(tab, "Knock on A")
@@ -157,6 +142,6 @@ test "after a practice cut, the count and the last word are in view with a touch
   // This is a live pipe, which has the longest headline.
   cut(tab, 5, 0)
   for part in ["#board", "#count", "#current", ".bench > .panel"] {
-    expect is_in_view(tab, part, height)
+    expect is_on_first_screen(tab, part, height)
   }
 }

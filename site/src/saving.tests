@@ -1,18 +1,18 @@
 import test_tabs { TabStorageArea, css, open_tab, wait }
 import ./helpers {
-  aim_saw, call_at, chalked_lengths, cut, doors, draw, open_house, shows_hints, start_again,
+  aim_saw, call_at, chalked_lengths, cut, doors, draw, earlier_work_key, is_inside_window,
+  open_house, open_on_screen, saved_work, shows_hints, start_again, store_work, work_key,
 }
 import ./rules/helpers as rules_helpers { path }
 
 with test_tabs
 
-const work_key = "knock-on-the-pipes.work"
 const unreadable = "Your saved work couldn't be read. It has been set aside, and you can play on."
 
 test "saved work that's cut short is set aside, with a message that stays until it's dismissed" {
   tab = open_house(2)
   draw(tab, 1, 2, "rrr")
-  whole = tab.stored(:unsent, work_key) else panic("nothing was saved")
+  whole = saved_work(tab) else panic("nothing was saved")
   half = whole.first_bytes(whole.size / 2)
   tab.store(:unsent, work_key, half, is_heard: false)
   tab.reload()
@@ -29,8 +29,7 @@ test "saved work that's cut short is set aside, with a message that stays until 
 }
 
 test "the message is for just the work that can't be read, whichever version saved it" {
-  (area, key) =
-    each((TabStorageArea.local, "knock-on-the-pipes"), (TabStorageArea.unsent, work_key))
+  (area, key) = each((TabStorageArea.local, earlier_work_key), (TabStorageArea.unsent, work_key))
   (text, is_readable) = each(
     (`{}`, true),
     (`{"jobs": [[1, {"hints": 0, "drawing": []}]]}`, true),
@@ -61,19 +60,18 @@ test "the message also comes if the work is spoiled while the page is open" {
   tab = open_house(1)
   draw(tab, 2, 3, "rr")
   expect not tab.is_visible(unreadable)
-  tab.store(:unsent, work_key, `{"jobs": [[1,`)
+  store_work(tab, `{"jobs": [[1,`)
   expect tab.is_visible(unreadable)
 }
 
 test "the message doesn't cover a question, on a phone either way up" {
   set_time_limit(120s)
   (width, height) = each((360, 700), (844, 390))
-  tab = open_house(1000)
-  tab.resize(width, height)
+  tab = open_on_screen(1000, width, height, :mouse)
   aim_saw(tab, 7, 3)
-  message = tab.bounding_box(css("[data-kind=error]"))
-  expect 0.0 <= message.y and message.y + message.height <= F64(height)
-  expect not message.overlaps(tab.bounding_box(css("dialog")))
+  message = css("[data-kind=error]")
+  expect is_inside_window(tab, message, width, height)
+  expect not tab.bounding_box(message).overlaps(tab.bounding_box(css("dialog")))
 }
 
 test "work is saved as just this text, and is read back from it" {
@@ -93,7 +91,7 @@ test "work is saved as just this text, and is read back from it" {
   call_at(tab, 1)
   cut(tab, 7, 3)
   call_at(tab, 4)
-  expect tab.stored(:unsent, work_key) == work
+  expect saved_work(tab) == work
 
   tab.reload()
   expect chalked_lengths(tab) == ["3"] and shows_hints(tab, [path(3, 3, "rrr")])

@@ -1,6 +1,6 @@
 // A finger on the wall draws, so there has to be somewhere else to scroll the page by.
 import test_tabs { BrowserTab, css, wait }
-import ./helpers { chalked_lengths, open_on_screen }
+import ./helpers { chalked_lengths, is_inside_window, open_on_screen, put_finger, slide_finger }
 
 with test_tabs
 
@@ -20,32 +20,28 @@ fn center_wall(tab: BrowserTab, height: Int) {
   wait(1s)
 }
 
-fn is_in_window(tab: BrowserTab, part: Str, height: Int) -> Bool {
-  box = tab.bounding_box(css(part))
-  box.y >= 0.0 and box.y + box.height <= F64(height)
-}
-
 test "on a small phone on its side, swipes reach the tools, the advice and the trace" {
   set_time_limit(120s)
   (width, height) = each((568, 320), (640, 360), (667, 375))
-  tab = open_on_screen(2, width, height)
+  tab = open_on_screen(2, width, height, :touch)
   center_wall(tab, height)
 
   for (part, way) in [
     ("[aria-label=Undo]", -1.0), ("#advice", -1.0), ("#trace", -1.0), ("h1", 1.0),
   ] {
-    for _ in 0..15 {
-      if is_in_window(tab, part, height) { break }
+    // The browser takes the first 15 px of a swipe to tell it from a tap, and rounds the rest.
+    while not is_inside_window(tab, css(part), width, height) {
+      before = scrolled(tab)
       swipe(tab, 20.0, way * 60.0)
+      expect way * (before - scrolled(tab)) >= 44.0
+        or is_inside_window(tab, css(part), width, height)
     }
-
-    expect is_in_window(tab, part, height)
   }
 
   expect chalked_lengths(tab) == [] and tab.is_disabled("Undo")
   center_wall(tab, height)
-  tab.finger_down(css("#board"), 120.0, 240.0)
-  tab.finger_move(css("#board"), 600.0, 240.0)
+  put_finger(tab, 1.0, 2.0)
+  slide_finger(tab, 9.0, 2.0)
   tab.finger_up()
   expect chalked_lengths(tab) == ["8"]
 }
@@ -55,7 +51,7 @@ test "in any window, a strip 40 px across scrolls the page past the wall, and le
   set_time_limit(120s)
   (width, height) =
     each((568, 320), (568, 700), (640, 360), (740, 320), (896, 320), (897, 320), (1201, 320))
-  tab = open_on_screen(2, width, height)
+  tab = open_on_screen(2, width, height, :touch)
   last_stop = tab.bounding_box(css("html")).height - F64(height)
   wall = tab.bounding_box(css("#board"))
 

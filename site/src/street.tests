@@ -1,7 +1,7 @@
 import test_tabs { TabStorageArea, css, open_tab }
 import ./helpers {
-  SilentSpeaker, call_at, chalked_lengths, cut, doors, draw, hear, open_house, start_again,
-  tool_in_hand,
+  SilentSpeaker, call_at, chalked_lengths, cut, doors, draw, earlier_work_key, hear, open_house,
+  start_again, tool_in_hand, work_key,
 }
 import ./state/speaker { Speaker }
 
@@ -55,8 +55,7 @@ test "the street ends" {
 
 // The page builds its houses in JavaScript, where the rules' own tests don't run.
 test "work that an earlier visit saved still fits a built house" {
-  (area, key) =
-    each((TabStorageArea.local, "knock-on-the-pipes"), (:unsent, "knock-on-the-pipes.work"))
+  (area, key) = each((TabStorageArea.local, earlier_work_key), (TabStorageArea.unsent, work_key))
   tab = open_tab("/")
   tab.store(area, key, """
     \{"last_visited": 7, "jobs": [[7, \{"hints": 1, "cut": null, "drawing": [
@@ -76,16 +75,12 @@ test "work that an earlier visit saved still fits a built house" {
 
 test "every house that an earlier version saved is carried over, just once" {
   tab = open_tab("/")
-  tab.store(
-    :local,
-    "knock-on-the-pipes",
-    """
-      \{"last_visited": 2, "jobs": [
-        [1, \{"hints": 0, "cut": \{"column": 7, "row": 3}, "drawing": []}],
-        [2, \{"hints": 1, "cut": null, "drawing": []}]
-      ]}
-      """,
-  )
+  tab.store(:local, earlier_work_key, """
+    \{"last_visited": 2, "jobs": [
+      [1, \{"hints": 0, "cut": \{"column": 7, "row": 3}, "drawing": []}],
+      [2, \{"hints": 1, "cut": null, "drawing": []}]
+    ]}
+    """)
   tab.reload()
   cut(tab, 4, 5)
   tab.reload()
