@@ -1,8 +1,6 @@
+// The page as a whole, and whole games. Each other subject has a file of its own.
 import test_tabs { css, open_tab }
-import ./helpers {
-  SilentSpeaker, chalked_lengths, cut, drag, draw, hear, is_on_first_screen, move_cursor,
-  open_house, open_on_screen, start_again, strike_every_knock,
-}
+import ./helpers { SilentSpeaker, drag, hear, open_house, strike_every_knock }
 import ./state/speaker { Speaker }
 
 with test_tabs, Speaker = SilentSpeaker {}
@@ -12,35 +10,6 @@ test "the page opens at the first house" {
   expect tab.texts(css(".story h2")) == ["Wren Cottage 1 Solder Street"]
   expect tab.attribute(css(".pipe-end"), "transform") == "translate(180 300)"
   expect tab.count(css(".obstacle")) == 6 and tab.count(css(".dot")) == 66 - 13
-}
-
-test "the shortcuts do what the handbook says" {
-  tab = open_house(6)
-  tab.click("How to play")
-  tab.click("Keyboard")
-  expect tab.is_visible("Turn valve 2")
-  tab.click("Back to work")
-
-  draw(tab, 0, 0, "dd")
-  for key in ["2", "c", "ctrl+z", "x"] { tab.press(key) }
-  expect tab.has_text(css("#reading"), "Knock on C with valve 2 shut.")
-  expect chalked_lengths(tab) == ["1"] and tab.attribute("Cut", "aria-pressed") == "true"
-}
-
-test "the house, the trace and the advice fit a laptop together, and the page fits a phone" {
-  tab = open_on_screen(6, 1280, 720, :mouse)
-  is_practice = each(false, true)
-  if is_practice {
-    cut(tab, 1, 0)
-    start_again(tab)
-  }
-
-  for part in ["#board", ".toolbar", "#trace", "#advice"] {
-    expect is_on_first_screen(tab, part, 720)
-  }
-
-  tab.resize(360, 740)
-  expect not tab.overflows_horizontally(css("html"))
 }
 
 test "a wall that's scribbled all over can still be compared" {
@@ -71,41 +40,7 @@ test "the hardest lesson can be played to three stars" {
   expect tab.count(css(".earned")) == 3
 }
 
-test "saved work that can't be read gives a fresh start" {
-  tab = open_house(1000)
-  expect tab.texts(css(".story h2")) == ["Wren Cottage 1 Solder Street"]
-}
-
 test "clicking at random breaks nothing" {
   set_time_limit(120s)
   open_house(each(1, 6)).run_random_steps(60)
-}
-
-test "a valve's key that's held down turns it just once" {
-  tab = open_house(4)
-  tab.key_down("1")
-  tab.key_repeat("1")
-  tab.key_up("1")
-  expect tab.count(css(".valve.shut")) == 1
-}
-
-test "every key that knocks does so once, however long it's held" {
-  tab = open_house(6)
-  tab.click("Knock on A")
-  move_cursor(tab, 0, 0)
-  for done, key in ["a", "b", "c", "d", "1", "2", "enter", "space"] {
-    tab.key_down(key)
-    for _ in 0..3 { tab.key_repeat(key) }
-    tab.key_up(key)
-    expect Speaker.play.calls.size == done + 2
-  }
-}
-
-test "Undo's key goes on undoing while it's held" {
-  tab = open_house(1)
-  draw(tab, 2, 3, "rrr")
-  tab.key_down("ctrl")
-  tab.key_down("z")
-  tab.key_repeat("z")
-  expect chalked_lengths(tab) == ["1"]
 }

@@ -62,17 +62,6 @@ test "two tabs get one cut between them" {
   expect first.is_visible("Nothing but lath and mouse dust")
 }
 
-test "hints show the real runs but not the branch, and cost a star" {
-  tab = open_house(2)
-  tab.click("Hint")
-  tab.click("Show a run")
-  expect tab.attribute(css(".hint"), "d") == "M120 240L180 240M180 240L240 240M240 240L300 240"
-  tab.click("Hint")
-  expect tab.count(css(".hint")) == 2 and tab.is_disabled("Hint")
-  cut(tab, 4, 5)
-  expect tab.texts(css(".earned")) == ["Found the cap"]
-}
-
 test "a finger's tap only asks about the cut, and a stray Enter doesn't make it" {
   tab = open_on_screen(1, 390, 700, :mouse)
   tab.click("Cut")
@@ -81,26 +70,6 @@ test "a finger's tap only asks about the cut, and a stray Enter doesn't make it"
   expect tab.has_text(css("dialog"), "column 10, row 6")
   tab.press("enter")
   expect tab.count(css(".hole")) == 0
-}
-
-test "one press doesn't plaster over a drawing and its stars" {
-  tab = open_house(1)
-  draw(tab, 2, 3, "rrrrr")
-  cut(tab, 7, 3)
-  tab.click("Plaster over and start again")
-  tab.press("escape")
-  tab.reload()
-  expect tab.count(css(".earned")) == 3 and tab.attribute(css(".old-chalk"), "d") != ""
-}
-
-test "a late yes to starting again doesn't erase what another tab has drawn since" {
-  (first, second) = (open_house(1), open_house(1))
-  cut(first, 0, 0)
-  first.click("Plaster over and start again")
-  start_again(second)
-  draw(second, 2, 3, "rr")
-  first.click("Plaster over")
-  expect chalked_lengths(first) == ["2"] and chalked_lengths(second) == ["2"]
 }
 
 test "on a phone that's on its side, the question doesn't hide the mark that it asks about" {

@@ -159,6 +159,8 @@ pub fn cut(tab: BrowserTab, column: Int, row: Int) {
   tab.click("Make the cut")
 }
 
+pub const practice_note = "This try is practice: finding the cap earns one star and no more."
+
 pub fn start_again(tab: BrowserTab) {
   tab.click("Plaster over and start again")
   tab.click("Plaster over")

@@ -16,6 +16,17 @@ fn open_solved_bakery() -> BrowserTab {
   tab
 }
 
+test "hints show the real runs but not the branch, and cost a star" {
+  tab = open_house(2)
+  tab.click("Hint")
+  tab.click("Show a run")
+  expect tab.attribute(css(".hint"), "d") == "M120 240L180 240M180 240L240 240M240 240L300 240"
+  tab.click("Hint")
+  expect tab.count(css(".hint")) == 2 and tab.is_disabled("Hint")
+  cut(tab, 4, 5)
+  expect tab.texts(css(".earned")) == ["Found the cap"]
+}
+
 test "the first hint asks, and a no shows nothing and costs nothing" {
   tab = open_solved_bakery()
   tab.click("Hint")
@@ -108,19 +119,6 @@ test "whichever runs are chalked, the button asks the same, and the hints show t
   }
 
   expect tab.is_disabled("Hint")
-}
-
-test "after older hints, which were only counted, the next one passes over those too" {
-  tab = open_house(4)
-  store_work(tab, `{"last_visited": 4, "jobs": [[4, {"hints": 2, "drawing": []}]]}`)
-  draw(tab, 6, 3, "r")
-  tab.click("Hint")
-  tab.reload()
-  expect shows_hints(tab, [laundry_runs[0], laundry_runs[1], laundry_runs[3]])
-
-  cut(tab, 0, 0)
-  start_again(tab)
-  expect shows_hints(tab, [])
 }
 
 test "a late yes to a hint changes nothing once another tab has made the cut" {

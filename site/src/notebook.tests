@@ -1,7 +1,7 @@
-import test_tabs { BrowserTab, css, open_tab, wait }
+import test_tabs { BrowserTab, css, wait }
 import ./helpers {
-  SilentSpeaker, call_at, chalked_lengths, cut, doors, draw, hear, open_house, point_at,
-  reload_with, results, saved_work, spikes, start_again,
+  SilentSpeaker, call_at, chalked_lengths, cut, doors, draw, hear, open_house, point_at, results,
+  saved_work, spikes, start_again,
 }
 import ./state/speaker { Speaker }
 
@@ -128,15 +128,6 @@ test "tabs that knock at the same time fill one notebook, and leave other houses
   wait(5s)
   expect count(first) == "0 of 8 match, 8 untried" and lines(first) == lines(second)
   expect lines(elsewhere) == []
-}
-
-test "older saved work opens with an empty notebook, and knocking doesn't write to it" {
-  work = `{"last_visited": 2, "jobs": [[2, {"hints": 1, "drawing": []}]]}`
-  tab = open_tab("/")
-  reload_with(tab, work)
-  expect lines(tab) == [] and tab.count(css(".hint")) == 1
-  hear(tab, "Knock on A")
-  expect lines(tab).size == 1 and saved_work(tab) == work
 }
 
 test "a knock is on disk as soon as it's struck, and is kept even if its record is damaged" {

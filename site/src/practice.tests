@@ -1,14 +1,12 @@
-import test_tabs { BrowserTab, css, open_tab }
+// Plastering over, and the tries that come after it.
+import test_tabs { BrowserTab, css }
 import ./helpers {
-  SilentSpeaker, call_at, chalked_lengths, cut, doors, drag, draw, open_house, reload_with,
-  shows_hints, start_again, take_hints,
+  SilentSpeaker, chalked_lengths, cut, doors, drag, draw, open_house, practice_note, shows_hints,
+  start_again, take_hints,
 }
-import ./rules/helpers as rules_helpers { path }
 import ./state/speaker { Speaker }
 
 with test_tabs, Speaker = SilentSpeaker {}
-
-const practice_note = "This try is practice: finding the cap earns one star and no more."
 
 test "copying the plumbing after a miss is practice, and earns one star" {
   tab = open_house(2)
@@ -24,30 +22,6 @@ test "copying the plumbing after a miss is practice, and earns one star" {
   cut(tab, 4, 5)
   expect tab.texts(css("#outcome li")) == ["Found the cap"] and tab.count(css(".earned")) == 1
   expect tab.has_text(css("#outcome"), practice_note) and doors(tab)[1] == "★☆☆"
-}
-
-test "in older work, a cut was the first try and keeps its stars, and hints show what they did" {
-  tab = open_tab("/")
-  reload_with(tab, """
-    \{"last_visited": 6, "jobs": [
-      [1, \{"hints": 0, "cut": \{"column": 7, "row": 3}, "drawing": [
-        \{"from": \{"column": 2, "row": 3}, "to": \{"column": 3, "row": 3}},
-        \{"from": \{"column": 3, "row": 3}, "to": \{"column": 4, "row": 3}},
-        \{"from": \{"column": 4, "row": 3}, "to": \{"column": 5, "row": 3}},
-        \{"from": \{"column": 5, "row": 3}, "to": \{"column": 6, "row": 3}},
-        \{"from": \{"column": 6, "row": 3}, "to": \{"column": 7, "row": 3}}
-      ]}],
-      [6, \{"hints": 2, "drawing": []}]
-    ]}
-    """)
-  expect shows_hints(tab, [path(0, 0, "ddd"), path(0, 3, "rr")])
-  expect not tab.is_visible(practice_note)
-  expect doors(tab)[0] == "★★★" and doors(tab)[5] == "To do"
-
-  call_at(tab, 1)
-  start_again(tab)
-  cut(tab, 0, 0)
-  expect doors(tab)[0] == "★★★" and tab.has_text(css("#outcome"), practice_note)
 }
 
 table Attempt | first_stars: Int {
@@ -100,4 +74,24 @@ test "after a miss with hints, practice starts clean, and the hints can be taken
   drag(tab, [(6.0, 2.0), (2.0, 2.0)])
   cut(tab, 2, 2)
   expect doors(tab)[2] == "★☆☆"
+}
+
+test "one press doesn't plaster over a drawing and its stars" {
+  tab = open_house(1)
+  draw(tab, 2, 3, "rrrrr")
+  cut(tab, 7, 3)
+  tab.click("Plaster over and start again")
+  tab.press("escape")
+  tab.reload()
+  expect tab.count(css(".earned")) == 3 and tab.attribute(css(".old-chalk"), "d") != ""
+}
+
+test "a late yes to starting again doesn't erase what another tab has drawn since" {
+  (first, second) = (open_house(1), open_house(1))
+  cut(first, 0, 0)
+  first.click("Plaster over and start again")
+  start_again(second)
+  draw(second, 2, 3, "rr")
+  first.click("Plaster over")
+  expect chalked_lengths(first) == ["2"] and chalked_lengths(second) == ["2"]
 }

@@ -1,4 +1,4 @@
-// What's in view together, on the two screens that the notebook has to fit.
+// What's in view together, on a phone and on a laptop.
 import test_tabs { BrowserTab, css, wait }
 import ./helpers {
   Pointer, SilentSpeaker, call_at, cut, draw, hear, is_on_first_screen, open_on_screen, reload_with,
@@ -22,6 +22,22 @@ test "the wall, the count, the knock's result and the advice are in view togethe
   for part in ["#board", "#count", "#current", "#advice"] {
     expect is_on_first_screen(tab, part, height)
   }
+}
+
+test "the house, the trace and the advice fit a laptop together, and the page fits a phone" {
+  tab = open_on_screen(6, 1280, 720, :mouse)
+  is_practice = each(false, true)
+  if is_practice {
+    cut(tab, 1, 0)
+    start_again(tab)
+  }
+
+  for part in ["#board", ".toolbar", "#trace", "#advice"] {
+    expect is_on_first_screen(tab, part, 720)
+  }
+
+  tab.resize(360, 740)
+  expect not tab.overflows_horizontally(css("html"))
 }
 
 test "new lines move neither the wall nor the big trace, and nothing is cut off" {

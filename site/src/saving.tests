@@ -1,3 +1,4 @@
+// How today's work is saved, and what happens if it can't be read.
 import test_tabs { TabStorageArea, css, open_tab, wait }
 import ./helpers {
   aim_saw, call_at, chalked_lengths, cut, doors, draw, earlier_work_key, is_inside_window,
@@ -8,6 +9,49 @@ import ./rules/helpers as rules_helpers { path }
 with test_tabs
 
 const unreadable = "Your saved work couldn't be read. It has been set aside, and you can play on."
+
+test "work is saved as just this text, and is read back from it" {
+  work = [
+    `{"last_visited":4,"jobs":[[4,{"drawing":[{"from":{"column":0,"row":3},"to":{"column":1,"row":3}},`,
+    `{"from":{"column":1,"row":3},"to":{"column":2,"row":3}},`,
+    `{"from":{"column":2,"row":3},"to":{"column":3,"row":3}}],`,
+    `"hints":1,"picked":[1],"earlier_best":2}],`,
+    `[1,{"drawing":[],"hints":0,"picked":[],"cut":{"column":7,"row":3}}]]}`,
+  ].join("")
+
+  tab = open_house(4)
+  cut(tab, 3, 0)
+  start_again(tab)
+  draw(tab, 0, 3, "rrr")
+  tab.click("Hint")
+  call_at(tab, 1)
+  cut(tab, 7, 3)
+  call_at(tab, 4)
+  expect saved_work(tab) == work
+
+  tab.reload()
+  expect chalked_lengths(tab) == ["3"] and shows_hints(tab, [path(3, 3, "rrr")])
+  expect tab.is_visible(css(".practice")) and doors(tab)[..4] == ["★★☆", "To do", "To do", "★★☆"]
+}
+
+// A browser that's killed undoes up to a minute of writes to `:local`.
+test "a drawing and a cut outlast a browser that's killed" {
+  tab = open_house(1)
+  on_disk = Map.of(tab.stored_keys(:local), key => (key, tab.stored(:local, key)))
+  draw(tab, 2, 3, "rrrrr")
+  cut(tab, 7, 3)
+  for key in tab.stored_keys(:local) {
+    tab.store(:local, key, on_disk.get(key) else none, is_heard: false)
+  }
+
+  tab.reload()
+  expect tab.count(css(".earned")) == 3
+}
+
+test "saved work that can't be read gives a fresh start" {
+  tab = open_house(1000)
+  expect tab.texts(css(".story h2")) == ["Wren Cottage 1 Solder Street"]
+}
 
 test "saved work that's cut short is set aside, with a message that stays until it's dismissed" {
   tab = open_house(2)
@@ -72,28 +116,4 @@ test "the message doesn't cover a question, on a phone either way up" {
   message = css("[data-kind=error]")
   expect is_inside_window(tab, message, width, height)
   expect not tab.bounding_box(message).overlaps(tab.bounding_box(css("dialog")))
-}
-
-test "work is saved as just this text, and is read back from it" {
-  work = [
-    `{"last_visited":4,"jobs":[[4,{"drawing":[{"from":{"column":0,"row":3},"to":{"column":1,"row":3}},`,
-    `{"from":{"column":1,"row":3},"to":{"column":2,"row":3}},`,
-    `{"from":{"column":2,"row":3},"to":{"column":3,"row":3}}],`,
-    `"hints":1,"picked":[1],"earlier_best":2}],`,
-    `[1,{"drawing":[],"hints":0,"picked":[],"cut":{"column":7,"row":3}}]]}`,
-  ].join("")
-
-  tab = open_house(4)
-  cut(tab, 3, 0)
-  start_again(tab)
-  draw(tab, 0, 3, "rrr")
-  tab.click("Hint")
-  call_at(tab, 1)
-  cut(tab, 7, 3)
-  call_at(tab, 4)
-  expect saved_work(tab) == work
-
-  tab.reload()
-  expect chalked_lengths(tab) == ["3"] and shows_hints(tab, [path(3, 3, "rrr")])
-  expect tab.is_visible(css(".practice")) and doors(tab)[..4] == ["★★☆", "To do", "To do", "★★☆"]
 }

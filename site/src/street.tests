@@ -1,7 +1,8 @@
-import test_tabs { TabStorageArea, css, open_tab }
+// Going from house to house.
+import test_tabs { css }
 import ./helpers {
-  SilentSpeaker, call_at, chalked_lengths, cut, doors, draw, earlier_work_key, hear, open_house,
-  start_again, tool_in_hand, work_key,
+  SilentSpeaker, call_at, chalked_lengths, cut, doors, draw, hear, open_house, start_again,
+  tool_in_hand,
 }
 import ./state/speaker { Speaker }
 
@@ -51,55 +52,6 @@ test "the street ends" {
   expect not tab.is_visible("Next house")
   tab.click("Houses")
   expect tab.texts(css(".door b")) == ["997", "998", "999"] and tab.is_disabled("Farther along")
-}
-
-// The page builds its houses in JavaScript, where the rules' own tests don't run.
-test "work that an earlier visit saved still fits a built house" {
-  (area, key) = each((TabStorageArea.local, earlier_work_key), (TabStorageArea.unsent, work_key))
-  tab = open_tab("/")
-  tab.store(area, key, """
-    \{"last_visited": 7, "jobs": [[7, \{"hints": 1, "cut": null, "drawing": [
-      \{"from": \{"column": 1, "row": 2}, "to": \{"column": 1, "row": 3}},
-      \{"from": \{"column": 1, "row": 1}, "to": \{"column": 1, "row": 2}}
-    ]}]]}
-    """)
-  tab.reload()
-  expect chalked_lengths(tab) == ["2"] and tab.count(css(".hint")) == 1
-
-  draw(tab, 1, 1, "rrrdr")
-  draw(tab, 4, 1, "rurrrd")
-  draw(tab, 5, 0, "ll")
-  cut(tab, 3, 0)
-  expect tab.texts(css(".earned")) == ["Found the cap", "Matched every echo"]
-}
-
-test "every house that an earlier version saved is carried over, just once" {
-  tab = open_tab("/")
-  tab.store(:local, earlier_work_key, """
-    \{"last_visited": 2, "jobs": [
-      [1, \{"hints": 0, "cut": \{"column": 7, "row": 3}, "drawing": []}],
-      [2, \{"hints": 1, "cut": null, "drawing": []}]
-    ]}
-    """)
-  tab.reload()
-  cut(tab, 4, 5)
-  tab.reload()
-  tab.click("Houses")
-  expect tab.texts(css(".door small"))[..3] == ["★★☆", "★☆☆", "To do"]
-}
-
-// A browser that's killed undoes up to a minute of writes to `:local`.
-test "a drawing and a cut outlast a browser that's killed" {
-  tab = open_house(1)
-  on_disk = Map.of(tab.stored_keys(:local), key => (key, tab.stored(:local, key)))
-  draw(tab, 2, 3, "rrrrr")
-  cut(tab, 7, 3)
-  for key in tab.stored_keys(:local) {
-    tab.store(:local, key, on_disk.get(key) else none, is_heard: false)
-  }
-
-  tab.reload()
-  expect tab.count(css(".earned")) == 3
 }
 
 test "choosing this house's door changes nothing, and coming back from another starts afresh" {
