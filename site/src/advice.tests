@@ -26,6 +26,8 @@ test "the advice leads from each earliest difference to the next" {
   draw(tab, 4, 2, "dd")
   expect title(tab) == "The first difference is at beat 10"
   expect says(tab, "where the wall is silent. Your pipe stops 5 m from A")
+  expect says(tab, "Or look for a tee at that distance.")
+  expect tab.texts(css("#current")) == ["A: Differs at 5 m"]
 
   draw(tab, 4, 4, "d")
   expect title(tab) == "Every echo matches" and tab.count(css(".difference")) == 0

@@ -1,6 +1,6 @@
 // No notice covers any part of a question.
 import test_tabs { BrowserTab, css }
-import ./helpers { draw, is_inside_window, move_cursor, open_on_screen, store_work }
+import ./helpers { call_at, draw, is_inside_window, move_cursor, open_on_screen, store_work }
 
 with test_tabs
 
@@ -26,20 +26,30 @@ fn ask_each_question(tab: BrowserTab, check: fn()) {
   tab.click("Keep the drawing")
 }
 
+fn expect_clear_of_each_question(tab: BrowserTab, notice: Str, width: Int, height: Int) {
+  ask_each_question(tab, () => {
+    expect not tab.bounding_box(notice).overlaps(tab.bounding_box(css("dialog")))
+    expect is_inside_window(tab, notice, width, height)
+  })
+}
+
 test "the notice about a failed save stays in view, and clear of each question" {
   set_time_limit(120s)
   (width, height) = each((390, 800), (844, 390), (1280, 760))
   tab = open_on_screen(2, width, height, :touch)
   tab.set_storage_full(true)
   draw(tab, 1, 2, "rrr")
-
-  ask_each_question(tab, () => {
-    notice = css("#notices p", showing: unsaved)
-    expect not tab.bounding_box(notice).overlaps(tab.bounding_box(css("dialog")))
-    expect is_inside_window(tab, notice, width, height)
-  })
-
+  expect_clear_of_each_question(tab, css("#notices p", showing: unsaved), width, height)
   expect tab.is_visible(unsaved)
+}
+
+test "the message about unreadable work stays in view, and clear of each question" {
+  set_time_limit(120s)
+  (width, height) = each((360, 700), (844, 390))
+  tab = open_on_screen(1000, width, height, :mouse)
+  call_at(tab, 2)
+  draw(tab, 1, 2, "rrr")
+  expect_clear_of_each_question(tab, css("[data-kind=error]"), width, height)
 }
 
 test "however many notices there are, all of a question can be seen, on any screen" {

@@ -54,18 +54,6 @@ test "new lines move neither the wall nor the big trace, and nothing is cut off"
   for part in ["#count", "#current"] { expect is_on_first_screen(tab, part, height) }
 }
 
-test "a phone has room for long advice, without moving the trace" {
-  tab = open_on_screen(2, 390, 800, :mouse)
-  before = tab.bounding_box(css("#trace"))
-  hear(tab, "Knock on A")
-  draw(tab, 1, 2, "rrrrrrrr")
-  draw(tab, 4, 2, "dd")
-  expect tab.has_text(css("#advice p"), "Or look for a tee at that distance.")
-  (panel, words) = (tab.bounding_box(css("#advice")), tab.bounding_box(css("#advice p")))
-  expect words.y + words.height <= panel.y + panel.height
-  expect tab.bounding_box(css("#trace")) == before
-}
-
 test "the tools fit on one row, with a mouse or a touch screen, and leave the rest in view" {
   set_time_limit(120s)
   (width, height) = each((360, 740), (390, 800), (1280, 760))
@@ -85,18 +73,11 @@ test "the tools fit on one row, with a mouse or a touch screen, and leave the re
   }
 }
 
-test "long advice is all in view in practice, on a laptop with a touch screen" {
-  tab = open_on_screen(2, 1280, 760, :touch)
-  cut(tab, 10, 0)
-  start_again(tab)
-  draw(tab, 1, 2, "rrrrrrrr")
-  draw(tab, 4, 2, "dd")
-  hear(tab, "Knock on A")
-  expect tab.has_text(css("#advice p"), "Or look for a tee at that distance.")
-  expect tab.texts(css("#current")) == ["A: Differs at 5 m"]
-  for part in ["#board", "#count", "#current", "#advice"] {
-    expect is_on_first_screen(tab, part, 760)
-  }
+// A practice try adds a note to the house's story.
+fn reload_in_practice(tab: BrowserTab, number: Int) {
+  practice = `{"hints": 0, "drawing": [], "earlier_best": 0}`
+  reload_with(tab, "\{\"last_visited\": {number}, \"jobs\": [[{number}, {practice}]]}")
+  expect tab.is_visible(css(".practice"))
 }
 
 // How far the advice's last line or button reaches below the top of its panel.
@@ -105,10 +86,12 @@ fn depth_of_advice(tab: BrowserTab) -> F64 {
   last.y + last.height - tab.bounding_box(css("#advice")).y
 }
 
-test "the longest advice fits with every story, in practice, with a mouse or a touch screen" {
+test "the longest advice fits with every story, in practice, and never moves the trace" {
   set_time_limit(120s)
   (width, height) = each((390, 800), (1280, 760))
   tab = open_on_screen(7, width, height, each(Pointer.all))
+  reload_in_practice(tab, 7)
+  trace_before = tab.bounding_box(css("#trace"))
 
   // No advice has more causes than this. Its first sentence could be a little longer, so there has
   // to be room for another line.
@@ -122,9 +105,13 @@ test "the longest advice fits with every story, in practice, with a mouse or a t
     css("#advice p"),
     "branch it. Or check the shut valve at that distance. Or look for a tee",
   )
-  needed = depth_of_advice(tab) + tab.bounding_box(css("#advice h3")).height
+  expect tab.bounding_box(css("#trace")) == trace_before
+  for part in ["#board", "#count", "#current", "#advice"] {
+    expect is_on_first_screen(tab, part, height)
+  }
 
   // On a phone the panel doesn't grow with its words.
+  needed = depth_of_advice(tab) + tab.bounding_box(css("#advice h3")).height
   if width == 390 { expect needed <= tab.bounding_box(css("#advice")).height }
 
   // This is the one kind of advice that has a button.
@@ -137,10 +124,8 @@ test "the longest advice fits with every story, in practice, with a mouse or a t
 
   // Between them, these have every story, and every number of ends and valves.
   for number in 1..=11 {
-    practice = "\{\"hints\": 0, \"drawing\": [], \"earlier_best\": 0}"
-    reload_with(tab, "\{\"last_visited\": {number}, \"jobs\": [[{number}, {practice}]]}")
+    reload_in_practice(tab, number)
     tab.click("Knock on A")
-    expect tab.is_visible(css(".practice"))
     for part in ["#board", "#count", "#current"] { expect is_on_first_screen(tab, part, height) }
     top = tab.bounding_box(css("#advice")).y - tab.bounding_box(css(".page")).y
     expect top + needed <= F64(height)

@@ -1,8 +1,8 @@
 // How today's work is saved, and what happens if it can't be read.
 import test_tabs { TabStorageArea, css, open_tab, wait }
 import ./helpers {
-  aim_saw, call_at, chalked_lengths, cut, doors, draw, earlier_work_key, is_inside_window,
-  open_house, open_on_screen, saved_work, shows_hints, start_again, store_work, work_key,
+  call_at, chalked_lengths, cut, doors, draw, earlier_work_key, open_house, saved_work, shows_hints,
+  start_again, store_work, work_key,
 }
 import ./rules/helpers as rules_helpers { path }
 
@@ -106,14 +106,4 @@ test "the message also comes if the work is spoiled while the page is open" {
   expect not tab.is_visible(unreadable)
   store_work(tab, `{"jobs": [[1,`)
   expect tab.is_visible(unreadable)
-}
-
-test "the message doesn't cover a question, on a phone either way up" {
-  set_time_limit(120s)
-  (width, height) = each((360, 700), (844, 390))
-  tab = open_on_screen(1000, width, height, :mouse)
-  aim_saw(tab, 7, 3)
-  message = css("[data-kind=error]")
-  expect is_inside_window(tab, message, width, height)
-  expect not tab.bounding_box(message).overlaps(tab.bounding_box(css("dialog")))
 }

@@ -57,12 +57,6 @@ test fingerprint {
   900, 999 => "b2040d8803a5c37b"
 }
 
-test "the built houses stay as they were" {
-  expect call_out(7).house.cap == Spot(3, 0)
-  expect call_out(8).house.cap == Spot(1, 0)
-  expect call_out(999).house.cap == Spot(2, 5)
-}
-
 fn echo_count(house: House, shut: [Spot]) -> Int {
   trace_of(house.plumbing, house.wall.knock(house.wall.ends[0], shut)).echo_beats().size
 }
