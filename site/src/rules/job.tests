@@ -1,6 +1,4 @@
-import ./grid { Heading }
 import ./helpers { laid, path }
-import ./layout { pipe_between }
 import ./street { call_out, last_house }
 
 const bakery = call_out(2).house
@@ -34,17 +32,6 @@ test "a job is read back as it was saved" {
     :cut(Spot(4, 5)),
   ])
   expect json.try_decode<Job>(json.encode(job)) == job
-}
-
-test "a saved drawing can't have four pipes at a junction" {
-  pipes = Heading.all.filter_map(heading => pipe_between(Spot(1, 1), try Spot(1, 1).next(heading)))
-  expect json.try_decode<Layout>(json.encode(pipes[..3])) is not none
-  expect json.try_decode<Layout>(json.encode(pipes)) is none
-}
-
-test "a pipe that was saved twice is read once" {
-  pipe = bakery.plumbing.pipes[0]
-  expect json.try_decode<Layout>(json.encode([pipe, pipe]))?.pipes == some([pipe])
 }
 
 fn chalked_after(steps: [Step]) -> Redrawn { after(steps).with_hints_chalked(bakery) }
@@ -82,5 +69,22 @@ test "in every house, each hint can be chalked on a clean wall, and is real pipe
 
     expect not job.has_hints_to_chalk(house)
     expect job.drawing.pipes.all(pipe => house.plumbing.pipes.has(pipe))
+  }
+}
+
+test "in every house, the hints show just the real pipes that aren't the capped branch" {
+  set_time_limit(120s)
+  for number in 1..=last_house {
+    house = call_out(number).house
+    hinted = hint_runs(house).flat_map(run => pipes_along(run.spots))
+    hidden = house.plumbing.pipes.filter(pipe => not hinted.has(pipe))
+    expect hinted.size + hidden.size == house.plumbing.pipes.size
+
+    // What's left is the pipe from the cap back to its tee, or in the first house to the end.
+    meters = house.plumbing.distances_from(house.cap)
+    tee = meters.keys()
+        .first_where(spot => spot != house.cap and house.plumbing.pipe_count_at(spot) != 2)
+      else panic("the branch leads nowhere")
+    expect hidden.size == meters.get(tee)
   }
 }

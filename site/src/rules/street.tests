@@ -124,20 +124,3 @@ test "with two ends, no other place for the tee leads to another cap" {
 
   expect Set.of(caps) == Set.of([house.cap])
 }
-
-test "in every house, the hints show just the real pipes that aren't the capped branch" {
-  set_time_limit(120s)
-  for number in 1..=last_house {
-    house = call_out(number).house
-    hinted = hint_runs(house).flat_map(run => pipes_along(run.spots))
-    hidden = house.plumbing.pipes.filter(pipe => not hinted.has(pipe))
-    expect hinted.size + hidden.size == house.plumbing.pipes.size
-
-    // What's left is the pipe from the cap back to its tee, or in the first house to the end.
-    meters = house.plumbing.distances_from(house.cap)
-    tee = meters.keys()
-        .first_where(spot => spot != house.cap and house.plumbing.pipe_count_at(spot) != 2)
-      else panic("the branch leads nowhere")
-    expect hidden.size == meters.get(tee)
-  }
-}
