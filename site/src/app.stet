@@ -32,7 +32,7 @@ claim before Job.apply(_, _, step) {
 }
 
 claim before game.cut(_) { dialog.confirm returned true }
-claim before game.start_over() { dialog.confirm returned true }
+claim before game.start_again() { dialog.confirm returned true }
 
 // Only a stroke, or chalking the hints, replaces the drawing without asking.
 claim never uses game.redraw except [sketch.finish_stroke, sketch.chalk_hints, game.wipe]

@@ -30,7 +30,8 @@ fn is_chalked(run: Run, drawing: Layout) -> Bool {
   pipes_along(run.spots).all(pipe => drawing.pipes.has(pipe))
 }
 
-pub data Hint { place: Size, is_chalked: Bool }
+// A hint adds nothing if its run is already chalked.
+pub data Hint { place: Size, adds_nothing: Bool }
 
 // Returns the first run that's neither shown nor chalked, or else the first that isn't shown.
 pub fn Job.next_hint(self, house: House) -> Hint? {
@@ -41,14 +42,14 @@ pub fn Job.next_hint(self, house: House) -> Hint? {
   claim if result is some(hint) {
     hint.place < runs.size
       and not @has_shown(hint.place)
-      and hint.is_chalked == is_chalked(runs[hint.place], @drawing)
+      and hint.adds_nothing == is_chalked(runs[hint.place], @drawing)
   }
 
   // It passes over only runs that are chalked, and settles for a chalked one only if all are.
   claim if result is some(hint) {
     every place, run in runs {
       @has_shown(place)
-        or (if hint.is_chalked {
+        or (if hint.adds_nothing {
           place >= hint.place and is_chalked(run, @drawing)
         } else {
           place >= hint.place or is_chalked(run, @drawing)
@@ -59,8 +60,8 @@ pub fn Job.next_hint(self, house: House) -> Hint? {
   var fallback: Hint? = none
   for place, run in hint_runs(house) {
     if @has_shown(place) { continue }
-    if not is_chalked(run, @drawing) { return Hint { place, is_chalked: false } }
-    if fallback is none { fallback = Hint { place, is_chalked: true } }
+    if not is_chalked(run, @drawing) { return Hint { place, adds_nothing: false } }
+    if fallback is none { fallback = Hint { place, adds_nothing: true } }
   }
 
   fallback
@@ -71,7 +72,7 @@ pub fn Job.has_all_that_hints_show(self, house: House) -> Bool {
   claim result == (every run in hint_runs(house) { is_chalked(run, @drawing) })
 
   // It's never said while a hint could show something new.
-  claim if result and @next_hint(house) is some(hint) { hint.is_chalked }
+  claim if result and @next_hint(house) is some(hint) { hint.adds_nothing }
 
   hint_runs(house).all(run => is_chalked(run, @drawing))
 }

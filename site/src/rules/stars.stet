@@ -15,7 +15,7 @@ pub fn Job.outcome(self, house: House) -> Outcome? {
 
   claim if result is some(it) {
     it.drawing_matches == every_echo_matches(house, @drawing)
-      and it.is_unaided == (@hints == 0)
+      and it.is_unaided == (@hint_count == 0)
       and it.is_practice == @is_practice()
   }
 
@@ -29,7 +29,7 @@ pub fn Job.outcome(self, house: House) -> Outcome? {
       :nothing
     },
     drawing_matches: telling_knock(house, @drawing) is none,
-    is_unaided: @hints == 0,
+    is_unaided: @hint_count == 0,
     is_practice: @is_practice(),
   }
 }

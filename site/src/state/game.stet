@@ -89,7 +89,7 @@ pub fn take_hint(is_agreed: Bool) { apply(:take_hint(is_agreed)) }
 
 pub fn cut(spot: Spot) { apply(:cut(spot)) }
 
-pub fn start_over() {
+pub fn start_again() {
   apply(:start_again)
   @history.clear()
 }

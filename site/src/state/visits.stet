@@ -52,7 +52,7 @@ pub action take_hint() {
   game.take_hint(is_agreed)
   if game.work.has_all_that_hints_show(game.house) {
     toasts.show("Your drawing has all that hints can show.", duration: 8s)
-  } else if hint.is_chalked {
+  } else if hint.adds_nothing {
     toasts.show("The run that this hint shows is already chalked.", duration: 8s)
   }
 }
@@ -78,7 +78,7 @@ pub action cut_at(spot: Spot) {
   if is_sure { game.cut(spot) }
 }
 
-pub action start_over() {
+pub action start_again() {
   skip if running
 
   is_sure = await dialog.confirm(
@@ -91,7 +91,7 @@ pub action start_over() {
 
   // Another tab may have started again meanwhile, and its new drawing wasn't in question.
   if not is_sure or not game.is_cut { return }
-  game.start_over()
+  game.start_again()
   put_tools_away()
 }
 

@@ -37,7 +37,7 @@ pub view OutcomePanel(outcome: Outcome) {
       if HouseNumber.of(game.number + 1) is some(next) {
         <button class="primary" on.click={visits.go_to(next)}>"Next house"</button>
       }
-      <button on.click={visits.start_over()}>"Plaster over and start again"</button>
+      <button on.click={visits.start_again()}>"Plaster over and start again"</button>
     </div>
   </section>
 }
