@@ -9,6 +9,7 @@ import ./state/commands
 import ./state/game
 import ./state/knocks
 import ./state/listening
+import ./state/saves
 import ./state/sketch
 import ./state/speaker { Speaker, WebAudio }
 import ./views/advice_panel { AdvicePanel, Afterword }
@@ -47,8 +48,8 @@ claim never uses Storage.set except [
 ]
 
 // Older work is never saved over what a crash has taken, before that's been put back.
-claim before Progress.apply(_, _, _, _) { game.has_latest_work() returned true }
-claim before Progress.go_to(_, _) { game.has_latest_work() returned true }
+claim before Progress.apply(_, _, _, _) { saves.has_latest_work() returned true }
+claim before Progress.go_to(_, _) { saves.has_latest_work() returned true }
 
 claim never uses knocks.enter except [listening.play]
 
@@ -67,7 +68,7 @@ view Page() {
   >
     <Masthead/>
     // A press on older work wouldn't mean the same once the latest is back.
-    <main inert={game.is_opening}>
+    <main inert={not saves.has_latest_work()}>
       <section class="story">
         <h2>{game.call_out.name} " " <small>"{game.number} Solder Street"</small></h2>
         <p>{game.call_out.story}</p>

@@ -4,6 +4,7 @@ import ../rules/job { Find, Outcome }
 import ../rules/street { HouseNumber }
 import ../rules/wording { practice_note }
 import ../state/game
+import ../state/saves
 import ../state/visits
 
 pub view OutcomePanel(outcome: Outcome) {
@@ -12,7 +13,7 @@ pub view OutcomePanel(outcome: Outcome) {
   // It can't take the focus while the page is opening, so the key draws it again afterward.
   <section
     id="outcome"
-    key={game.is_opening}
+    key={saves.has_latest_work()}
     class="panel"
     class.found={is_found}
     tabindex="-1"
