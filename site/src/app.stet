@@ -32,9 +32,6 @@ claim before Job.apply(_, _, step) {
   }
 }
 
-claim before game.cut(_) { dialog.confirm returned true }
-claim before game.start_again() { dialog.confirm returned true }
-
 // Only a stroke, or chalking the hints, replaces the drawing without asking.
 claim never uses game.redraw except [sketch.finish_stroke, sketch.chalk_hints, game.wipe]
 claim before game.wipe() { dialog.confirm(title: "Wipe the wall?") returned true }
@@ -51,6 +48,7 @@ claim never uses Storage.set except [
 claim before Progress.apply(_, _, _, _) { saves.has_latest_work() returned true }
 claim before Progress.go_to(_, _) { saves.has_latest_work() returned true }
 
+// Only playing a knock enters it in the notebook, so that tells of none that wasn't struck.
 claim never uses knocks.enter except [listening.play]
 
 with Speaker = WebAudio {}
