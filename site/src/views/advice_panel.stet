@@ -1,5 +1,6 @@
 // Says how the drawing's echoes compare with the wall's.
 import icons { Icon }
+import ../rules/wording { advice_on }
 import ../state/game
 import ../state/listening
 import ../state/sketch
@@ -13,7 +14,7 @@ pub view AdvicePanel() {
     role="status"
   >
     if listening.finding is some(verdict) and listening.knock is some(knock) {
-      advice = verdict.advice(game.house, sketch.drawing, knock)
+      advice = advice_on(verdict, game.house, sketch.drawing, knock)
       <h3>{advice.title}</h3>
       <p>{advice.text}</p>
       if verdict is :differs_elsewhere(other) {

@@ -1,6 +1,6 @@
 // The picture of the house, with everything that's on its wall.
+import ../rules/causes { spots_answering }
 import ../rules/layout { pipes_along }
-import ../rules/verdict { spots_answering }
 import ../state/game
 import ../state/listening
 import ../state/sketch
