@@ -1,6 +1,6 @@
 // Guesses what's wrong with a drawing, from the earliest echo that differs.
 import ./comparison { Comparison }
-import ./echoes { Beat }
+import ./echoes { Beat, meters_away }
 import ./fittings { Fitting, Knock, fitting_at }
 import ./grid { Spot }
 import ./layout { Layout }
@@ -17,7 +17,7 @@ pub fn likely_causes(traces: Comparison, drawing: Layout, knock: Knock, beat: Be
 // Returns the spots of a layout from which an echo would first come back at this beat.
 pub fn spots_answering(layout: Layout, knock: Knock, beat: Int) -> List<Spot> {
   distances = layout.distances_from(knock.at, stopping_at: knock.shut_valves)
-  distances.keys().filter(spot => distances.get(spot) == beat / 2)
+  distances.keys().filter(spot => distances.get(spot) == meters_away(beat))
 }
 
 // Echoes from the same distance add up, so any of the spots that answer together may be the wrong

@@ -15,6 +15,11 @@ pub const earshot = last_beat / 2
 
 pub type Beat = Int where 0 <= it <= last_beat
 
+// Sound goes out and back, so what first answers at a beat is half that many meters away.
+pub fn meters_away(beat: Int) -> Int { beat / 2 }
+
+pub fn beat_of_answer(meters: Int) -> Int { 2 * meters }
+
 // The strength of what comes back at each beat, which is 0 for silence.
 pub data Trace { strengths: List<Int> } where strengths.size == last_beat + 1
 

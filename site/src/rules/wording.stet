@@ -1,7 +1,7 @@
 // How knocks, echoes, rules and the advice are put into words.
 import ./causes { Cause, likely_causes }
 import ./comparison { Comparison, Fault, compare }
-import ./echoes { Beat, Trace, earshot }
+import ./echoes { Beat, Trace, earshot, meters_away }
 import ./fittings { Knock }
 import ./house { House }
 import ./layout { Layout }
@@ -41,11 +41,11 @@ pub fn knock_name(wall: Wall, knock: Knock) -> Text {
 
 pub fn first_echo_text(trace: Trace) -> Text {
   beat = trace.echo_beats().first() else return "no echo"
-  "{if trace.strengths[beat] > 0 { "peak" } else { "dip" }} at {beat / 2} m"
+  "{if trace.strengths[beat] > 0 { "peak" } else { "dip" }} at {meters_away(beat)} m"
 }
 
 pub fn result_text(line: Line) -> Text {
-  if line.difference is some(beat) { "Differs at {beat / 2} m" } else { "Matches" }
+  if line.difference is some(beat) { "Differs at {meters_away(beat)} m" } else { "Matches" }
 }
 
 pub fn count_text(book: Notebook) -> Text {
@@ -58,7 +58,7 @@ pub fn count_text(book: Notebook) -> Text {
 pub fn valve_note_text(wall: Wall, note: ValveNote) -> Text {
   (valve, end) = (wall.name_of(note.valve), wall.name_of(note.end))
   match note.answer {
-    :at(beat) => "Valve {valve} is {beat / 2} m from {end}, along the pipes"
+    :at(beat) => "Valve {valve} is {meters_away(beat)} m from {end}, along the pipes"
     :hidden_by(other) =>
       "Valve {valve} can't be heard from {end} while valve {wall.name_of(other)} is shut"
     :out_of_earshot => "Valve {valve} can't be heard from {end}, so it's over {earshot} m away"
@@ -115,7 +115,7 @@ table fault_text(fault: Fault) -> Str {
 
 fn causes_text(house: House, drawing: Layout, knock: Knock, beat: Beat) -> Text {
   causes = likely_causes(compare(house, drawing, knock), drawing, knock, beat)
-  there = "{beat / 2} m from {house.wall.name_of(knock.at)}"
+  there = "{meters_away(beat)} m from {house.wall.name_of(knock.at)}"
   cap = if knock.shut_valves.is_empty() { "a cap" } else { "a cap or a shut valve" }
 
   var text = first_cause_text(causes[0], there, cap)

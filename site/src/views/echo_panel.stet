@@ -1,5 +1,6 @@
 // The buttons for knocking, and the trace that a knock leaves.
 import icons { Icon }
+import ../rules/echoes { meters_away }
 import ../rules/wording { knock_name, reading }
 import ../state/game
 import ../state/listening
@@ -62,7 +63,7 @@ view Reading() {
   if listening.traces is some(traces)
       and listening.inspected is some(beat)
       and beat <= listening.heard_until {
-    <strong>"Beat {beat}, or {beat / 2} m out and back. "</strong>
+    <strong>"Beat {beat}, or {meters_away(beat)} m out and back. "</strong>
     {reading(traces, beat)}
   } else if listening.knock is some(knock) {
     <strong>"Knock on {knock_name(game.wall, knock)}. "</strong>

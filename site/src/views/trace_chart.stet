@@ -1,6 +1,6 @@
 // The wall's echoes and the drawing's, on one time line.
 import ../rules/comparison { Comparison }
-import ../rules/echoes { Beat, Trace, earshot, last_beat }
+import ../rules/echoes { Beat, Trace, beat_of_answer, earshot, last_beat, meters_away }
 import ../rules/wording { percent }
 import ../state/listening
 
@@ -28,7 +28,7 @@ fn outline(trace: Trace, until: Int) -> Text {
 }
 
 // Every path on a grid that comes back to its start has an even length, so odd beats are skipped.
-fn inspect_at(meters: Int) { listening.inspect(2 * meters.clamp(1, earshot)) }
+fn inspect_at(meters: Int) { listening.inspect(beat_of_answer(meters.clamp(1, earshot))) }
 
 fn inspect_under(event: PointerEvent) {
   x = event.x * F64(chart_width) / event.width
@@ -51,8 +51,8 @@ pub view TraceChart() {
     on.click={inspect_under(event)}
     on.pointerleave={if not event.touch { listening.inspect(none) }}
     on.blur={listening.inspect(none)}
-    on.keydown.left.prevent={inspect_at(@inspected_beat / 2 - 1)}
-    on.keydown.right.prevent={inspect_at(@inspected_beat / 2 + 1)}
+    on.keydown.left.prevent={inspect_at(meters_away(@inspected_beat) - 1)}
+    on.keydown.right.prevent={inspect_at(meters_away(@inspected_beat) + 1)}
   >
     <Scale/>
     if listening.traces is some(traces) {
@@ -71,9 +71,10 @@ view Scale() {
   <text class="unit" x="6" y="215">"beat"</text>
   <text class="unit meters" x="6" y="232">"m"</text>
   for meters in 1..=earshot {
-    x = x_at(F64(2 * meters))
+    beat = beat_of_answer(meters)
+    x = x_at(F64(beat))
     <path class="rule" d="M{x} 4v196"/>
-    <text x={x} y="215">{2 * meters}</text>
+    <text x={x} y="215">{beat}</text>
     <text class="meters" x={x} y="232">{meters}</text>
   }
 }
