@@ -7,10 +7,10 @@ import ./rules/progress { Progress }
 import ./rules/wording { practice_note }
 import ./state/commands
 import ./state/game
+import ./state/hand
 import ./state/knocks
 import ./state/listening
 import ./state/saves
-import ./state/sketch
 import ./state/speaker { Speaker, WebAudio }
 import ./views/advice_panel { AdvicePanel, Afterword }
 import ./views/board { Board }
@@ -33,7 +33,7 @@ claim before Job.apply(_, _, step) {
 }
 
 // Only a stroke, or chalking the hints, replaces the drawing without asking.
-claim never uses game.redraw except [sketch.finish_stroke, sketch.chalk_hints, game.wipe]
+claim never uses game.redraw except [hand.finish_stroke, hand.chalk_hints, game.wipe]
 claim before game.wipe() { dialog.confirm(title: "Wipe the wall?") returned true }
 
 // Nothing goes round those to write what's saved. Only knocks are kept in files.

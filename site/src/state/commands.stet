@@ -2,8 +2,8 @@
 import widgets/shortcuts { Command }
 import ../rules/grid { Spot }
 import ./game
+import ./hand { Tool }
 import ./listening
-import ./sketch { Tool }
 
 pub type Shortcut = knock(Spot) | turn(Spot) | pick_up(Tool) | undo | redo
 
@@ -34,7 +34,7 @@ pub fn run(shortcut: Shortcut, is_repeat: Bool) {
   match shortcut {
     :knock(end) => listening.knock_on(end)
     :turn(valve) => listening.turn(valve)
-    :pick_up(tool) => sketch.pick_up(tool)
+    :pick_up(tool) => hand.pick_up(tool)
     :undo => game.undo_drawing()
     :redo => game.redo_drawing()
   }

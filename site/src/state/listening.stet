@@ -7,8 +7,8 @@ import ../rules/grid { Spot }
 import ../rules/sound { beat_milliseconds }
 import ../rules/verdict { Verdict, verdict_on }
 import ./game
+import ./hand
 import ./knocks
-import ./sketch
 import ./speaker { Speaker }
 
 pub type Source = wall | drawing
@@ -30,7 +30,7 @@ live muted = storage.slot("knock-on-the-pipes.muted", false)
 
 pub live is_muted = @muted.value
 pub live knock = @end.map(spot => game.wall.knock(spot, @shut_valves))
-pub live traces = @knock.map(it => compare(game.house, sketch.drawing, it))
+pub live traces = @knock.map(it => compare(game.house, hand.drawing, it))
 
 // A trace is written as it's first heard. After that, all of it stays in view.
 pub live heard_until: Int = if @first_hearing is not none and @playhead is some(beats) {
@@ -39,7 +39,7 @@ pub live heard_until: Int = if @first_hearing is not none and @playhead is some(
   last_beat
 }
 
-live full_verdict = @knock.map(it => verdict_on(game.house, sketch.drawing, it))
+live full_verdict = @knock.map(it => verdict_on(game.house, hand.drawing, it))
 
 // The verdict waits until the echoes that it's about have been heard.
 pub live finding: Verdict? = match @full_verdict {

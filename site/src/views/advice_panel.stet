@@ -2,8 +2,8 @@
 import icons { Icon }
 import ../rules/wording { advice_on }
 import ../state/game
+import ../state/hand
 import ../state/listening
-import ../state/sketch
 
 pub view AdvicePanel() {
   <section
@@ -14,7 +14,7 @@ pub view AdvicePanel() {
     role="status"
   >
     if listening.finding is some(verdict) and listening.knock is some(knock) {
-      advice = advice_on(verdict, game.house, sketch.drawing, knock)
+      advice = advice_on(verdict, game.house, hand.drawing, knock)
       <h3>{advice.title}</h3>
       <p>{advice.text}</p>
       if verdict is :differs_elsewhere(other) {

@@ -2,9 +2,9 @@
 import ../rules/causes { spots_answering }
 import ../rules/layout { pipes_along }
 import ../state/game
+import ../state/hand
 import ../state/listening
-import ../state/sketch
-import ../state/visits
+import ../state/questions
 import ./chalk { Chalk }
 import ./copper { Aftermath, BareWall, Copper }
 import ./fixtures { PipeEnd, Valve }
@@ -17,7 +17,7 @@ pub view Board() {
   // allow(a11y): Enter taps too, by way of on.keydown.
   <svg
     id="board"
-    class.sawing={sketch.tool == :saw and not game.is_cut}
+    class.sawing={hand.tool == :saw and not game.is_cut}
     viewBox="0 0 {picture_width} {picture_height}"
     role="application"
     tabindex="0"
@@ -34,7 +34,7 @@ pub view Board() {
     </Scenery>
     if game.work.cut is some(cut) and game.outcome is some(outcome) {
       <Copper house={game.house}/>
-      <path class="old-chalk" d={path_of(sketch.drawing.pipes)}/>
+      <path class="old-chalk" d={path_of(hand.drawing.pipes)}/>
       <Aftermath cut={cut} find={outcome.find}/>
     } else {
       <Guesswork/>
@@ -50,7 +50,7 @@ pub view Board() {
         is_shut={listening.shut_valves.has(valve)}
       />
     }
-    if visits.aim is some(spot) {
+    if questions.aim is some(spot) {
       <path
         id="aim"
         class="aim"
@@ -78,7 +78,7 @@ view Guesswork() {
     }
   }
   for i, run in game.hinted_runs key i { <path class="hint" d={path_of(pipes_along(run.spots))}/> }
-  <Chalk wall={game.wall} drawing={sketch.drawing}/>
+  <Chalk wall={game.wall} drawing={hand.drawing}/>
   if listening.finding is some(:crooked(run)) {
     <path class="crooked" d={path_of(pipes_along(run.spots))}/>
   }
@@ -92,7 +92,7 @@ view Markers() {
   knock = listening.knock else return
   beat = (listening.inspected else listening.first_difference) else return
 
-  for spot in spots_answering(sketch.drawing, knock, beat) key spot {
+  for spot in spots_answering(hand.drawing, knock, beat) key spot {
     <circle
       class="marker"
       class.wrong={listening.first_difference == beat}
@@ -107,7 +107,7 @@ view Knocking() {
   live pipes = if game.is_cut and listening.source == :wall {
     game.house.plumbing
   } else {
-    sketch.drawing
+    hand.drawing
   }
 
   if listening.knock is some(knock) and listening.playhead is some(beats) {

@@ -3,9 +3,9 @@ import browser
 import ../rules/grid { Heading, Spot }
 import ../rules/layout { Pipe }
 import ../state/game
+import ../state/hand
 import ../state/listening
-import ../state/sketch
-import ../state/visits
+import ../state/questions
 import ./geometry { Point, middle_of, point_under }
 
 // A press that moves less than this many meters is a tap.
@@ -48,10 +48,10 @@ pub fn move(event: PointerEvent) {
   point = point_under(event)
   if not current.is_drag and point.distance_to(current.origin) > tap_slack {
     @held = Press { ..current, is_drag: true }
-    sketch.begin_stroke(current.origin.nearest_spot())
+    hand.begin_stroke(current.origin.nearest_spot())
   }
 
-  sketch.extend_stroke(point.nearest_spot())
+  hand.extend_stroke(point.nearest_spot())
 }
 
 pub fn release(event: PointerEvent) {
@@ -59,13 +59,13 @@ pub fn release(event: PointerEvent) {
   if current.pointer != event.id { return }
 
   @held = none
-  if current.is_drag { sketch.finish_stroke() } else { @tapped = current.origin }
+  if current.is_drag { hand.finish_stroke() } else { @tapped = current.origin }
 }
 
 pub fn click() {
   point = @tapped.take() else return
   if line_to_rub_out(point) is some(pipe) {
-    sketch.toggle(pipe)
+    hand.toggle(pipe)
   } else {
     tap(point.nearest_spot(), gap: point.gap())
   }
@@ -73,7 +73,7 @@ pub fn click() {
 
 // A fixture takes the taps that just miss it, but not from the cloth on a line that shows there.
 fn line_to_rub_out(point: Point) -> Pipe? {
-  if sketch.tool != :cloth or game.is_cut { return none }
+  if hand.tool != :cloth or game.is_cut { return none }
   if point.distance_to(middle_of(point.nearest_spot())) <= fixture_reach { return none }
   pipe = try point.gap()
   if game.work.drawing.pipes.has(pipe) { pipe } else { none }
@@ -85,17 +85,17 @@ fn tap(spot: Spot, gap: Pipe? = none) {
     listening.knock_on(spot)
   } else if game.wall.valves.has(spot) {
     listening.turn(spot)
-  } else if sketch.tool == :saw and not game.is_cut {
-    visits.cut_at(spot)
+  } else if hand.tool == :saw and not game.is_cut {
+    questions.cut_at(spot)
   } else if gap is some(pipe) {
-    sketch.toggle(pipe)
+    hand.toggle(pipe)
   }
 }
 
 pub fn cancel() {
   @held = none
   @tapped = none
-  sketch.abandon_stroke()
+  hand.abandon_stroke()
 }
 
 pub fn press_key(event: KeyEvent) {
@@ -116,9 +116,9 @@ pub fn press_key(event: KeyEvent) {
 fn step(heading: Heading, is_drawing: Bool) {
   next = @cursor.next(heading) else return
   if is_drawing {
-    sketch.begin_stroke(@cursor)
-    sketch.extend_stroke(next)
-    sketch.finish_stroke()
+    hand.begin_stroke(@cursor)
+    hand.extend_stroke(next)
+    hand.finish_stroke()
   }
 
   @cursor = next

@@ -45,7 +45,7 @@ li { margin: 0; border-bottom: 1px solid var(--rule) }
 
 .entry {
   display: grid;
-  grid-template: "mend name name sketch" 1fr "mend echo result sketch" 1fr / 2.4rem 5.6em 6.6em minmax(0, 1fr);
+  grid-template: "mend name name trace" 1fr "mend echo result trace" 1fr / 2.4rem 5.6em 6.6em minmax(0, 1fr);
   gap: 0 0.35rem;
   width: 100%;
   height: 2.25rem;
@@ -61,7 +61,7 @@ button.entry[aria-current=true] { color: inherit; background: #ffd75e70; box-sha
 
 .name { grid-area: name; font-weight: 600 }
 .echo { grid-area: echo; color: var(--faint); font-style: italic }
-.sketch { grid-area: sketch }
+.small-trace { grid-area: trace }
 .result { grid-area: result; color: var(--wrong) }
 .result.matches { color: var(--right); font-weight: 700 }
 

@@ -1,17 +1,17 @@
 // The plumber's notebook, which has a line for each knock.
 import ../rules/fittings { Knock }
-import ../rules/notebook { Line }
+import ../rules/notebook as notebook_rules { Line }
 import ../rules/wording { count_text, first_echo_text, knock_name, result_text, valve_note_text }
 import ../state/game
 import ../state/knocks
 import ../state/listening
-import ../state/notes
+import ../state/notebook
 import ./trace_chart { SmallTrace }
 
 pub view Tally() {
   <div id="tally" class="paper">
     <h3>"Notebook"</h3>
-    <p id="count">{count_text(notes.book)}</p>
+    <p id="count">{count_text(notebook.book)}</p>
     <p id="current"><CurrentResult/></p>
   </div>
 }
@@ -21,8 +21,8 @@ view CurrentResult() {
   knock = listening.knock else return
 
   "{knock_name(game.wall, knock)}: "
-  if notes.book.place_of(knock) is some(place) {
-    <Result line={notes.book.lines[place]}/>
+  if notebook.book.place_of(knock) is some(place) {
+    <Result line={notebook.book.lines[place]}/>
   } else {
     "Listening…"
   }
@@ -43,9 +43,9 @@ pub view NotebookPanel() {
         "Each knock that you strike gets a line here, which says whether your drawing matches it. So you can see when mending one knock spoils another."
       </p>
     }
-    if not notes.on_valves.is_empty() {
+    if not notebook.notes.is_empty() {
       <ul aria-label="Notes on the valves">
-        for note in notes.on_valves key note {
+        for note in notebook.notes key note {
           <li class="valve-note">{valve_note_text(game.wall, note)}</li>
         }
       </ul>
@@ -60,12 +60,12 @@ view Entry(knock: Knock) {
     on.click={listening.recall(knock)}
   >
     <b class="name">{knock_name(game.wall, knock)}</b>
-    if notes.book.place_of(knock) is some(place) {
-      line = notes.book.lines[place]
+    if notebook.book.place_of(knock) is some(place) {
+      line = notebook.book.lines[place]
       <span class="echo">{first_echo_text(line.traces.wall)}</span>
-      <span class="sketch"><SmallTrace traces={line.traces}/></span>
+      <span class="small-trace"><SmallTrace traces={line.traces}/></span>
       <Result line={line}/>
-      if notes.book.first_to_mend() == place { <span class="mend">"Mend first"</span> }
+      if notebook.book.first_to_mend() == place { <span class="mend">"Mend first"</span> }
     } else {
       <span class="echo">"Listening…"</span>
     }

@@ -4,6 +4,7 @@ import ../rules/job { Find, Outcome }
 import ../rules/street { HouseNumber }
 import ../rules/wording { practice_note }
 import ../state/game
+import ../state/questions
 import ../state/saves
 import ../state/visits
 
@@ -38,7 +39,7 @@ pub view OutcomePanel(outcome: Outcome) {
       if HouseNumber.of(game.number + 1) is some(next) {
         <button class="primary" on.click={visits.go_to(next)}>"Next house"</button>
       }
-      <button on.click={visits.start_again()}>"Plaster over and start again"</button>
+      <button on.click={questions.start_again()}>"Plaster over and start again"</button>
     </div>
   </section>
 }

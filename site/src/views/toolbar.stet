@@ -1,15 +1,15 @@
 import icons { Icon }
 import ../state/game
-import ../state/sketch
-import ../state/visits
+import ../state/hand
+import ../state/questions
 
 pub view Toolbar() {
   <div class="toolbar">
     <div class="segmented" role="group" aria-label="Tool">
-      <button aria-pressed={sketch.tool == :chalk} on.click={sketch.pick_up(:chalk)}>
+      <button aria-pressed={hand.tool == :chalk} on.click={hand.pick_up(:chalk)}>
         <Icon name={icons.pencil}/>"Draw"
       </button>
-      <button aria-pressed={sketch.tool == :cloth} on.click={sketch.pick_up(:cloth)}>
+      <button aria-pressed={hand.tool == :cloth} on.click={hand.pick_up(:cloth)}>
         <Icon name={icons.eraser}/>"Erase"
       </button>
     </div>
@@ -36,7 +36,7 @@ pub view Toolbar() {
       aria-label="Wipe the wall"
       data-tip="Wipe the wall"
       disabled={game.work.drawing.pipes.is_empty()}
-      on.click={visits.wipe()}
+      on.click={questions.wipe()}
     >
       <Icon name={icons.trash_2}/>
     </button>
@@ -51,7 +51,7 @@ pub view Toolbar() {
         }
       }
       disabled={game.next_hint is none}
-      on.click={visits.take_hint()}
+      on.click={questions.take_hint()}
     >
       <Icon name={icons.lightbulb}/><span class="wide-only">"Hint"</span>
     </button>
@@ -60,22 +60,22 @@ pub view Toolbar() {
       aria-label="Chalk the hints"
       data-tip="Chalk the hints"
       disabled={not game.work.has_hints_to_chalk(game.house)}
-      on.click={sketch.chalk_hints()}
+      on.click={hand.chalk_hints()}
     >
       <Icon name={icons.wand_sparkles}/>
     </button>
     <button
       class="saw"
-      aria-pressed={sketch.tool == :saw}
-      on.click={sketch.pick_up(if sketch.tool == :saw { :chalk } else { :saw })}
+      aria-pressed={hand.tool == :saw}
+      on.click={hand.pick_up(if hand.tool == :saw { :chalk } else { :saw })}
     >
       <Icon name={icons.crosshair}/>"Cut"
     </button>
   </div>
-  <p class="tip">{tip_for(sketch.tool)}</p>
+  <p class="tip">{tip_for(hand.tool)}</p>
 }
 
-table tip_for(tool: sketch.Tool) -> Str {
+table tip_for(tool: hand.Tool) -> Str {
   :chalk => "Drag from dot to dot to chalk a pipe. The dots are 1 m apart, and a dead end is a cap."
   :cloth => "Drag along a chalk line, or tap it between two dots, to rub it out."
   :saw   => "Tap the dot where you think the cap is."
