@@ -41,18 +41,23 @@ body {
 
 dialog { background: var(--panel) }
 
-/* The question about a cut stays clear of the mark that it's asking about. */
-dialog.confirm { margin-block: auto 1rem }
+dialog.confirm {
+  /* The question about a cut stays clear of the mark that it's asking about. */
+  margin-block: auto 1rem;
+
+  /* On a zoomed page a question can fill the screen, so a swipe on it has to move the page. */
+  overscroll-behavior: auto;
+
+  /* These place the notices, below. */
+  anchor-name: --question;
+  --top: 0.5rem;
+}
+
 dialog.confirm::backdrop { background: #00000030 }
 
-/* On a zoomed page a question can fill the screen, so a swipe on it has to move the page. */
-dialog.confirm { overscroll-behavior: auto }
-
-/* While it's open, Stet moves its own notices and the toasts into it. They go to the top of the
-   window, and get only the room that's above the question, so what won't fit is cut off at the top.
-   The toasts come with a height limit of their own, which this overrides. */
-dialog.confirm { anchor-name: --question; --top: 0.5rem }
-
+/* While a question is open, Stet moves its own notices and the toasts into it. They go to the top of
+   the window, and get only the room that's above the question, so what won't fit is cut off at the
+   top. The toasts come with a height limit of their own, which this overrides. */
 dialog.confirm :is(#notices, .toasts) {
   --toasts-inset: var(--top) 1rem auto auto;
   position-anchor: --question;

@@ -85,5 +85,5 @@ button.entry[aria-current=true] { color: inherit; background: #ffd75e70; box-sha
 @media (max-width: 56rem) {
   #tally { padding-block: 0.2rem; border: 0; border-radius: 6px; mask: none }
   h3 { line-height: 1 }
-  #notebook { order: 2; border-radius: 6px 6px 14px 6px }
+  #notebook { border-radius: 6px 6px 14px 6px }
 }
