@@ -48,7 +48,7 @@ claim never uses Storage.set except [
 claim before Progress.apply(_, _, _, _) { saves.has_latest_work() returned true }
 claim before Progress.go_to(_, _) { saves.has_latest_work() returned true }
 
-// Only playing a knock enters it in the notebook, so that tells of none that wasn't struck.
+// The notebook tells only what's been heard, so only playing a knock may enter it there.
 claim never uses knocks.enter except [listening.play]
 
 with Speaker = WebAudio {}

@@ -9,13 +9,12 @@ import ./saves
 pub var history = undo.History<Layout>.new()
 
 // This doesn't follow what's saved, so two tabs can be at different houses.
-pub var number: HouseNumber = saves.progress.last_visited
+pub var number: HouseNumber = saves.last_visited
 
 pub live call_out = street.call_out(@number)
 pub live house = @call_out.house
 pub live wall = @house.wall
-pub live jobs = saves.progress.jobs
-pub live work = @jobs.get(@number) else Job()
+pub live work = saves.jobs.get(@number) else Job()
 pub live is_cut = @work.cut is not none
 pub live outcome = @work.outcome(@house)
 

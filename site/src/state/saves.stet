@@ -19,7 +19,8 @@ live current = storage.slot(
   on.outside_change: game.forget_undo(),
 )
 
-pub live progress = @current.value
+pub live jobs = @current.value.jobs
+pub live last_visited = @current.value.last_visited
 
 var has_storage_answered = false
 

@@ -2,6 +2,7 @@
 import widgets/dialog
 import ../rules/street { HouseNumber, house_name, last_house }
 import ../state/game
+import ../state/saves
 import ../state/visits
 
 const houses_in_a_block = 12
@@ -54,6 +55,6 @@ view HouseButton(number: HouseNumber, on.choose) {
 }
 
 fn stars_at(number: HouseNumber) -> Int? {
-  work = try game.jobs.get(number)
+  work = try saves.jobs.get(number)
   work.best(street.call_out(number).house)
 }
